@@ -1,0 +1,59 @@
+// Index keys and ranges of them. Keys sort as bytes do, and are built so that whatever a rung
+// admits is one range.
+
+// The keys from `low` up to `high`, without `high` itself.
+pub data Range { low: List<u8>, high: List<u8> }
+
+pub fn Range.has(self, key: [u8]) -> Bool { @low[..] <= key and key < @high[..] }
+
+// No key starts with 0xff, which isn't in UTF-8 and would be the top byte of a negative number.
+pub fn everything() -> Range { Range { low: [], high: [0xff] } }
+
+pub fn of_number(number: Int) -> List<u8> {
+  require number >= 0
+
+  u64(number).be_bytes().list()
+}
+
+// Both ends are included.
+pub fn numbers_between(least: Int, most: Int) -> Range {
+  require 0 <= least <= most
+
+  Range { low: of_number(least), high: (u64(most) + 1).be_bytes().list() }
+}
+
+// The final slash keeps "cat" apart from "caterpillar".
+pub fn of_path(path: Str) -> List<u8> { concat([path, "/"]) }
+
+// The path and all that are below it. '0' is the byte after '/'.
+pub fn paths_under(path: Str) -> Range { Range { low: of_path(path), high: concat([path, "0"]) } }
+
+// The parts of an index that a search hasn't read yet.
+pub type Unread { gaps: List<Range> }
+
+pub fn Unread.new() -> Unread { Unread { gaps: [everything()] } }
+
+// Returns the parts of the range that were unread, and marks them as read.
+pub fn Unread.take_range(edit self, range: Range) -> List<Range> {
+  var fresh = List<Range>(), left = List<Range>()
+  for gap in @gaps {
+    push_unless_empty(edit left, gap.low, lower(gap.high, range.low))
+    push_unless_empty(edit fresh, higher(gap.low, range.low), lower(gap.high, range.high))
+    push_unless_empty(edit left, higher(gap.low, range.high), gap.high)
+  }
+
+  @gaps = left
+  fresh
+}
+
+fn push_unless_empty(edit ranges: List<Range>, low: [u8], high: [u8]) {
+  if low < high { ranges.push(Range { low, high }) }
+}
+
+fn lower(a: [u8], b: [u8]) -> [u8] {
+  if a < b { a } else { b }
+}
+
+fn higher(a: [u8], b: [u8]) -> [u8] {
+  if a < b { b } else { a }
+}

@@ -1,0 +1,108 @@
+// Reads the conditions of a query. Each is a ladder of rungs with commas between them, such as
+// "8..10,6..12@1,any@5". The first rung is what the artist wants, and each later one admits more at
+// the penalty after its @. A condition with only one rung is fixed.
+import unicode
+import ./designs { Design, Field }
+import ./keys
+import ./widening { Penalties, Penalty }
+
+pub data Rung { label: Text, range: keys.Range, penalty: Penalty }
+pub data Ladder { field: Field, rungs: List<Rung> }
+
+pub data BadLadder { field: Field, rung: Text, reason: Text }
+
+pub table Mistake | message: Str {
+  bad_numbers     | "expected whole numbers, as in 8, 8..10, ..10 or 8.., or the word any"
+  backward        | "the range runs backward"
+  no_parent       | "the rung before it has no parent"
+  no_penalty      | "each rung after the first needs a penalty, as in @2"
+  bad_penalty     | "a penalty is a whole number, from 0 up"
+  first_not_free  | "the first rung is the strict one, and has no penalty"
+  falling_penalty | "a rung can't cost less than the one before it"
+}
+
+pub fn parse(field: Field, text: Str) -> Ladder {
+  var rungs = List<Rung>()
+  for typed in text.split(',') {
+    rung = parse_rung(field, typed, rungs) catch e {
+      reason = match e {
+        Mistake(mistake) => mistake.message
+        designs.Problem(problem) => problem.message
+      }
+
+      fail BadLadder { field, rung: typed, reason }
+    }
+
+    rungs.push(rung)
+  }
+
+  Ladder { field, rungs }
+}
+
+fn parse_rung(field: Field, typed: Str, earlier: [Rung]) -> Rung {
+  (values, price) = typed.cut('@')
+  penalty = parse_penalty(price, earlier)
+  word = unicode.name_key(values)
+  if word == "any" { return any_rung(penalty) }
+
+  match field {
+    :size | :minutes => Rung { label: word, range: parse_numbers(word), penalty }
+    :style | :subject => if word == "parent" {
+      parent_rung(earlier, penalty)
+    } else {
+      category_rung(designs.parse_category(values), penalty)
+    }
+  }
+}
+
+fn parse_penalty(price: Str?, earlier: [Rung]) -> Penalty {
+  previous = earlier.last() else {
+    if price is not none { fail Mistake.first_not_free }
+    return 0
+  }
+
+  digits = price else fail Mistake.no_penalty
+  penalty = whole_number(digits) else fail Mistake.bad_penalty
+  if penalty < previous.penalty { fail Mistake.falling_penalty }
+  penalty
+}
+
+fn parse_numbers(text: Str) -> keys.Range {
+  (first, rest) = text.cut_text("..")
+  last = rest else first
+  if first.is_empty() and last.is_empty() { fail Mistake.bad_numbers }
+
+  least = parse_end(first, 0)
+  most = parse_end(last, Int.max_value())
+  if least > most { fail Mistake.backward }
+  keys.numbers_between(least, most)
+}
+
+fn parse_end(text: Str, if_open: Int) -> Int {
+  if text.is_empty() { return if_open }
+  whole_number(text) else fail Mistake.bad_numbers
+}
+
+fn whole_number(text: Str) -> Int? { text.trim().parse_digits(10) }
+
+fn any_rung(penalty: Penalty) -> Rung { Rung { label: "any", range: keys.everything(), penalty } }
+
+fn category_rung(category: Str, penalty: Penalty) -> Rung {
+  Rung { label: category, range: keys.paths_under(category), penalty }
+}
+
+// The parent of a top category, such as "animal", is everything.
+fn parent_rung(earlier: [Rung], penalty: Penalty) -> Rung {
+  child = earlier.last() else fail Mistake.no_parent
+  if child.label == "any" { fail Mistake.no_parent }
+  (parent, some(_)) = child.label.cut_last('/') else return any_rung(penalty)
+  category_rung(parent, penalty)
+}
+
+pub fn Ladder.penalties(self) -> Penalties { @rungs.map(rung => rung.penalty) }
+
+// Returns the position of the first rung that admits the design, which is also the cheapest.
+pub fn Ladder.first_admitting(self, design: Design) -> Size? {
+  key = design.key(@field)
+  @rungs.find_where(rung => rung.range.has(key))
+}

@@ -9,6 +9,8 @@ pub fn Range.has(self, key: [u8]) -> Bool { @low[..] <= key and key < @high[..] 
 // No key starts with 0xff, which isn't in UTF-8 and would be the top byte of a negative number.
 pub fn everything() -> Range { Range { low: [], high: [0xff] } }
 
+pub fn only(key: [u8]) -> Range { Range { low: key, high: key + [0] } }
+
 pub fn of_number(number: Int) -> List<u8> {
   require number >= 0
 

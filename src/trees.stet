@@ -19,6 +19,8 @@ Page is Bytes { is_saved = true }
 
 pub data Damaged { file: Text, reason: Text }
 
+pub fn damaged(file: Str, reason: Str) -> Damaged { Damaged { file, reason } }
+
 // Appends a tree of these entries to a file's contents, and returns its root. They have to be in
 // the order of their keys. One that's larger than `page_bytes` gets a page to itself.
 pub fn write(edit out: List<u8>, take entries: List<Entry>, page_bytes: Size) -> Link {
@@ -84,18 +86,17 @@ pub fn Reader.get(edit self, root: Link, key: [u8]) -> List<u8>? {
   found
 }
 
-pub fn Reader.damaged(self, reason: Str) -> Damaged { Damaged { file: @file.name, reason } }
-
 fn Reader.page(edit self, link: Link, keeps: Bool) -> Frozen<Page> {
   if @kept.get(link.offset) is some(page) { return page }
 
-  contents = @file.read_exact(link.offset, link.size) else fail @damaged("it's cut short")
+  contents =
+    @file.read_exact(link.offset, link.size) else fail damaged(@file.name, "it's cut short")
   if crc.crc32c(0, contents) != link.checksum {
-    fail @damaged("the page at byte {link.offset} fails its checksum")
+    fail damaged(@file.name, "the page at byte {link.offset} fails its checksum")
   }
 
   decoded = bytes.try_decode<Page>(contents)
-    else fail @damaged("the page at byte {link.offset} can't be decoded")
+    else fail damaged(@file.name, "the page at byte {link.offset} can't be decoded")
   page = Frozen.of(decoded)
   @pages_read += 1
   if keeps { @kept[link.offset] = page }

@@ -1,0 +1,121 @@
+// A store is a folder with a manifest and the segment files that it lists. A change saves a new
+// segment and then replaces the manifest, so a crash leaves either the old store or the new one.
+import io
+import ./designs { Design }
+import ./manifests { Manifest }
+import ./segments { Segment }
+import ./trees
+
+const manifest_name = "manifest"
+const segment_suffix = ".segment"
+
+pub data NoStore { folder: Text }
+
+// Makes an empty store, or leaves the one that's there as it is.
+pub fn create(path: Path) {
+  folder = io.Folder.open_or_create(path)
+  _lock = folder.lock()
+  manifest = read_manifest(folder) catch NoStore(_) { Manifest {} }
+  folder.save(manifest_name, manifest.encode())
+}
+
+fn read_manifest(folder: io.Folder) -> Manifest {
+  file = folder.name_of(manifest_name)
+  contents = folder.read(manifest_name) catch io.Error { reason: :missing, .. } {
+    // Taking this for an empty folder would let a new store overwrite the designs.
+    if folder.list_names().any(is_segment_name) { fail trees.damaged(file, "it's missing") }
+    fail NoStore { folder: folder.name }
+  }
+
+  manifests.decode(contents) else fail trees.damaged(file, "it isn't a valid manifest")
+}
+
+fn segment_name(number: Size) -> Text { "{number}{segment_suffix}" }
+
+fn is_segment_name(name: Str) -> Bool { name.strip_suffix(segment_suffix)?.to_u64() is not none }
+
+// The store as it was at one moment. Its files stay open, so later changes don't affect it.
+pub type Snapshot { segments: List<Segment> }
+
+pub fn open(path: Path) -> Snapshot {
+  folder = io.Folder.open_to_read(path)
+  _lock = folder.lock(shared: true)
+  open_segments(folder, read_manifest(folder))
+}
+
+fn open_segments(folder: io.Folder, manifest: Manifest) -> Snapshot {
+  Snapshot {
+    segments: manifest.segments.map(summary => {
+      Segment.new(summary, folder.open(segment_name(summary.number)))
+    }),
+  }
+}
+
+// Returns every design, in the order in which they were saved.
+pub fn Snapshot.designs(edit self) -> List<Design> {
+  var all = List<Design>()
+  for edit segment in @segments { all.append(segment.live_designs()) }
+  all
+}
+
+// Edits that haven't been saved yet. `added` is found by the keys of the designs' names.
+pub type Change { stored: Snapshot, added: Map<List<u8>, Design> = Map() }
+
+// Saves all that `make_edits` does, or none of it if that fails. Other changes wait meanwhile.
+pub fn change<E>(path: Path, make_edits: fn(edit Change) fails E) {
+  folder = io.Folder.open_to_edit(path)
+  _lock = folder.lock()
+  before = read_manifest(folder)
+  var edits = Change { stored: open_segments(folder, before) }
+  make_edits(edit edits)
+
+  after = save_segment(folder, edits, before.next_number)
+  folder.save(manifest_name, after.encode())
+}
+
+pub fn Change.find(edit self, name: Str) -> Design? {
+  key = designs.name_key(name)
+  if @added.get(key) is some(design) { return design }
+  for edit segment in @stored.segments {
+    if segment.row_named(key) is some(row) { return segment.design(row) }
+  }
+
+  none
+}
+
+// Adds the design, in place of any that has its name.
+pub fn Change.put(edit self, take design: Design) {
+  key = designs.name_key(design.name)
+  _ = @remove_stored(key)
+  @added[key] = design
+}
+
+// Returns false if no design has that name.
+pub fn Change.remove(edit self, name: Str) -> Bool {
+  key = designs.name_key(name)
+  if not @added.has(key) { return @remove_stored(key) }
+  @added.retain((other, _) => other != key)
+  true
+}
+
+fn Change.remove_stored(edit self, name_key: [u8]) -> Bool {
+  for edit segment in @stored.segments {
+    row = segment.row_named(name_key) else continue
+    segment.remove(row)
+    return true
+  }
+
+  false
+}
+
+// Saves the new designs as a segment, if there are any, and returns the manifest that commits it.
+fn save_segment(folder: io.Folder, take edits: Change, number: Size) -> Manifest {
+  var summaries = edits.stored.segments.map(segment => segment.summary)
+  added = edits.added.values()
+  if added.is_empty() { return Manifest { next_number: number, segments: summaries } }
+
+  (contents, roots) = segments.build(added)
+  folder.save(segment_name(number), contents)
+  summaries.push(segments.Summary { number, rows: added.size, roots })
+  Manifest { next_number: number + 1, segments: summaries }
+}

@@ -1,0 +1,75 @@
+import system { FakeDisk }
+
+with Fs, Disk, FileInfo, FileControl = FakeDisk.new()
+
+fn sample(name: Str, size: designs.Amount = 10) -> Design {
+  Design { name, size, style: "japanese", subject: "animal/fish", minutes: 60 }
+}
+
+fn stored() -> List<Design> {
+  var snapshot = open("book")
+  snapshot.designs()
+}
+
+type Name = a | b | c | d | e | f
+type Edit = put(Name, designs.Amount) | remove(Name)
+
+test "a store agrees with a plain list" (changes: List<List<Edit>>) {
+  create("book")
+  var model = List<Design>()
+  for edits in changes {
+    // A design that's put twice in one change keeps the position that it had the first time.
+    var added = List<Design>()
+    change(
+      "book",
+      (edit pending) => for step in edits {
+        match step {
+          :put(name, size) => {
+            design = sample(name.name, size)
+            pending.put(design)
+            expect pending.find(name.name) == design
+            model.retain(other => other.name != name.name)
+            if edit added.first_where(other => other.name == name.name) is some(earlier) {
+              earlier = design
+            } else {
+              added.push(design)
+            }
+          }
+          :remove(name) => {
+            expect pending.remove(name.name)
+              == (model + added).any(other => other.name == name.name)
+            expect pending.find(name.name) is none
+            model.retain(other => other.name != name.name)
+            added.retain(other => other.name != name.name)
+          }
+        }
+      },
+    )
+
+    model.append(added)
+    expect stored() == model
+  }
+}
+
+data Abandoned {}
+
+test "a change that fails saves nothing" {
+  create("book")
+  change("book", (edit pending) => pending.put(sample("a")))
+  expect change("book", (edit pending) => {
+    pending.put(sample("a", 20))
+    fail Abandoned {}
+  }) fails Abandoned {}
+
+  expect stored() == [sample("a")]
+}
+
+test "creating a store again keeps its designs, even if its manifest was lost" {
+  create("book")
+  change("book", (edit pending) => pending.put(sample("a")))
+  create("book")
+  expect stored() == [sample("a")]
+
+  io.remove("book/manifest")
+  expect create("book") fails trees.Damaged { .. }
+}

@@ -1,0 +1,45 @@
+// What each command does. Each returns the text to print.
+import ./designs { Design }
+import ./spreadsheets
+import ./store
+
+pub type Refusal = name_taken(Text) | no_such_design(Text)
+
+pub fn init(folder: Path) -> Text {
+  store.create(folder)
+  "The store is ready.\n"
+}
+
+pub fn add(folder: Path, typed: Design, replaces: Bool) -> Text {
+  save(folder, [typed.normalized()], replaces)
+}
+
+// Saving a design that's already there isn't refused, so that a command can be run again if a
+// crash hid whether it had finished.
+fn save(folder: Path, all: [Design], replaces: Bool) -> Text {
+  store.change(
+    folder,
+    (edit change) => for design in all {
+      if not replaces and change.find(design.name) is some(saved) and saved != design {
+        fail Refusal.name_taken(design.name)
+      }
+
+      change.put(design)
+    },
+  )
+
+  "Saved {all.size.with_noun("design", "designs")}.\n"
+}
+
+pub fn remove(folder: Path, name: Str) -> Text {
+  store.change(folder, (edit change) => {
+    if not change.remove(name) { fail Refusal.no_such_design(name) }
+  })
+
+  "Removed 1 design.\n"
+}
+
+pub fn export(folder: Path) -> Text {
+  var snapshot = store.open(folder)
+  spreadsheets.write(snapshot.designs())
+}

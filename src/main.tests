@@ -6,6 +6,7 @@ import server/scenarios {
 const header = "name,size,style,subject,minutes\n"
 const add_koi = "book add Koi --size 12 --style japanese --subject animal/fish --minutes 180"
 const add_rose = "book add Rose --size 8 --style 'Old School' --subject flower --minutes 60"
+const add_wren = "book add Wren --size 5 --style dotwork --subject animal/bird --minutes 45"
 const shrink_koi = "book add koi --size 9 --style japanese --subject animal/fish --minutes 120"
 
 // Runs a scene on a machine that has a store named "book", after these commands have succeeded.
@@ -69,7 +70,13 @@ test "two commands at once act as if one ran after the other" with scenarios {
 
 test "whatever fails, a change happens completely or not at all" with scenarios {
   command = each(Sharer.add, Sharer.replace, Sharer.remove).command
-  with_store([add_koi], () => check_all_or_nothing(command, reads: ["book export"]))
+
+  // Adding to one design merges its segment away, and adding to two doesn't.
+  setup = [add_koi, add_wren]
+  with_store(setup[..each(1, 2)], () => {
+    // If the disk refuses to remove the merged file, it stays until the next change.
+    check_all_or_nothing(command, reads: ["book export"], ignored_files: ["book/1.segment"])
+  })
 }
 
 test "a reader that goes away ends the tool with 141" with scenarios {

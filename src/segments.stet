@@ -6,6 +6,7 @@ import io
 import leb128
 import ./designs { Design, Field }
 import ./keys
+import ./merging
 import ./trees { damaged }
 
 // `designs` leads from a row to its design. Each of the others leads from a key to a list of rows.
@@ -21,7 +22,10 @@ pub data Roots {
 // What has to be known to read a segment. Removing a design changes this, and not the file.
 pub data Summary { number: Size, rows: Size, roots: Roots, removed: BitSet = BitSet.new() }
 
-pub fn Summary.live_rows(self) -> Int { @rows - @removed.count() }
+pub fn Summary.fill(self) -> merging.Fill {
+  removed = @removed.count()
+  merging.Fill { live: @rows - removed, removed }
+}
 
 fn Roots.index(self, field: Field) -> read trees.Link {
   match field {

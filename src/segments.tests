@@ -31,7 +31,7 @@ test "designs are found by row, by name and by each field" {
 test "a removed design isn't found" {
   var segment = open_samples(4096)
   segment.remove(2)
-  expect segment.summary.live_rows() == 2
+  expect segment.summary.fill() == merging.Fill { live: 2, removed: 1 }
   expect segment.live_designs() == samples()[..2].list()
   expect segment.row_named(designs.name_key("Wren")) is none
   expect segment.rows_in(:size, keys.everything()) == [1, 0]

@@ -3,6 +3,7 @@
 import io
 import ./designs { Design }
 import ./manifests { Manifest }
+import ./merging
 import ./segments { Segment }
 import ./trees
 
@@ -71,6 +72,11 @@ pub fn change<E>(path: Path, make_edits: fn(edit Change) fails E) {
 
   after = save_segment(folder, edits, before.next_number)
   folder.save(manifest_name, after.encode())
+
+  // Until that save has succeeded, a power cut could bring back a manifest that lists these files.
+  remove_unlisted(folder, after) catch e {
+    Log.line("flash: the change was saved, but an old file is left until the next one: {e}")
+  }
 }
 
 pub fn Change.find(edit self, name: Str) -> Design? {
@@ -108,14 +114,28 @@ fn Change.remove_stored(edit self, name_key: [u8]) -> Bool {
   false
 }
 
-// Saves the new designs as a segment, if there are any, and returns the manifest that commits it.
+// Saves the new designs, and those of the segments that merge with them, as one segment. Returns
+// the manifest that commits the change.
 fn save_segment(folder: io.Folder, take edits: Change, number: Size) -> Manifest {
   var summaries = edits.stored.segments.map(segment => segment.summary)
-  added = edits.added.values()
-  if added.is_empty() { return Manifest { next_number: number, segments: summaries } }
+  kept = merging.segments_to_keep(summaries.map(summary => summary.fill()), edits.added.size)
+  summaries.truncate(kept)
 
-  (contents, roots) = segments.build(added)
+  var merged = Snapshot { segments: edits.stored.segments.split_off(kept) }
+  var all = merged.designs()
+  all.append(edits.added.values())
+  if all.is_empty() { return Manifest { next_number: number, segments: summaries } }
+
+  (contents, roots) = segments.build(all)
   folder.save(segment_name(number), contents)
-  summaries.push(segments.Summary { number, rows: added.size, roots })
+  summaries.push(segments.Summary { number, rows: all.size, roots })
   Manifest { next_number: number + 1, segments: summaries }
+}
+
+// Removes the segments that were merged away, now or just before an earlier crash.
+fn remove_unlisted(folder: io.Folder, manifest: Manifest) {
+  listed = Set.of(manifest.segments.map(summary => segment_name(summary.number)))
+  for name in folder.list_names() {
+    if is_segment_name(name) and not listed.has(name) { folder.remove(name) }
+  }
 }

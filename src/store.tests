@@ -73,3 +73,38 @@ test "creating a store again keeps its designs, even if its manifest was lost" {
   io.remove("book/manifest")
   expect create("book") fails trees.Damaged { .. }
 }
+
+test "a store keeps few files, gives their space back, and leaves other files alone" {
+  create("book")
+  io.save("book/notes.txt", "mine")
+  for n in 0..100 { change("book", (edit pending) => pending.put(sample("{n}"))) }
+  expect open("book").segments.map(segment => Int(segment.summary.rows)) == [64, 32, 4]
+  expect io.list_names("book").count(is_segment_name) == 3
+
+  for n in 0..100 {
+    change("book", (edit pending) => { expect pending.remove("{n}") })
+  }
+
+  expect io.list_names("book") == ["manifest", "notes.txt"]
+}
+
+test "a snapshot can still be read after its files were merged away" {
+  create("book")
+  change("book", (edit pending) => pending.put(sample("a")))
+  var snapshot = open("book")
+  change("book", (edit pending) => pending.put(sample("b")))
+  expect not io.exists("book/1.segment")
+  expect snapshot.designs() == [sample("a")]
+}
+
+test "a merged file that was left behind is ignored, and goes at the next change" {
+  create("book")
+  change("book", (edit pending) => pending.put(sample("a")))
+  leftover = io.read("book/1.segment")
+  change("book", (edit pending) => { expect pending.remove("a") })
+  io.save("book/1.segment", leftover)
+  expect stored().is_empty()
+
+  change("book", (edit pending) => pending.put(sample("b")))
+  expect io.list_names("book") == ["2.segment", "manifest"]
+}

@@ -1,11 +1,13 @@
 // A store is a folder with a manifest and the segment files that it lists. A change saves a new
 // segment and then replaces the manifest, so a crash leaves either the old store or the new one.
 import io
-import ./designs { Design }
+import ./designs { Design, Field }
+import ./keys
 import ./manifests { Manifest }
 import ./merging
 import ./segments { Segment }
 import ./trees
+import ./widening { Row }
 
 const manifest_name = "manifest"
 const segment_suffix = ".segment"
@@ -58,6 +60,29 @@ pub fn Snapshot.designs(edit self) -> List<Design> {
   for edit segment in @segments { all.append(segment.live_designs()) }
   all
 }
+
+// Returns the rows whose field is in the range. They're numbered through all of the segments.
+pub fn Snapshot.rows_in(edit self, field: Field, range: keys.Range) -> List<Row> {
+  var rows = List<Row>(), first_row = 0
+  for edit segment in @segments {
+    for row in segment.rows_in(field, range) { rows.push(first_row + row) }
+    first_row += segment.summary.rows
+  }
+
+  rows
+}
+
+pub fn Snapshot.design(edit self, row: Row) -> Design {
+  var first_row = 0
+  for edit segment in @segments {
+    if row < first_row + segment.summary.rows { return segment.design(row - first_row) }
+    first_row += segment.summary.rows
+  }
+
+  panic("a row comes from the snapshot's own indexes")
+}
+
+pub fn Snapshot.pages_read(self) -> Int { @segments.sum(segment => segment.pages_read()) }
 
 // Edits that haven't been saved yet. `added` is found by the keys of the designs' names.
 pub type Change { stored: Snapshot, added: Map<List<u8>, Design> = Map() }

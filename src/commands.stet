@@ -1,5 +1,7 @@
 // What each command does. Each returns the text to print.
 import ./designs { Design }
+import ./reports
+import ./search { Query }
 import ./spreadsheets
 import ./store
 
@@ -42,4 +44,11 @@ pub fn remove(folder: Path, name: Str) -> Text {
 pub fn export(folder: Path) -> Text {
   var snapshot = store.open(folder)
   spreadsheets.write(snapshot.designs())
+}
+
+pub fn find(folder: Path, query: Query, explains: Bool) -> Text {
+  var snapshot = store.open(folder)
+  answer = search.run(edit snapshot, query)
+  if not explains { return reports.results(answer) }
+  "{reports.explanation(answer)}\n{reports.results(answer)}"
 }

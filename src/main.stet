@@ -3,7 +3,9 @@ import cli
 import io
 import system
 import ./commands
-import ./designs { Amount, Design }
+import ./designs { Amount, Design, Field }
+import ./ladders
+import ./search { Query }
 import ./store
 import ./trees
 
@@ -14,6 +16,7 @@ type Command =
   | init                  // make an empty store
   | add(name: Text, Add)  // save a design
   | remove(name: Text)    // remove a design
+  | search(Search)        // find the designs that concede the least
   | export                // print every design as CSV
 
 data Add {
@@ -24,15 +27,50 @@ data Add {
   replace: Bool,    // replace a different design that has this name
 }
 
+data Search {
+  size: Text?,       // centimeters, as in 8..10,6..12@1,any@5
+  style: Text?,      // as in japanese/irezumi,parent@2
+  subject: Text?,    // as in animal/fish/koi,parent@1,myth/dragon@3
+  minutes: Text?,    // as in ..120, which is fixed, since it has one rung
+  count: Count = 5,  // how many designs to show
+  explain: Bool,     // list the index reads too
+}
+
+type Count = Size where it >= 1, "must be 1 or more"
+
 Options is cli.Cli { store as "STORE", command as "COMMAND" }
 
 Add is cli.Cli {
   size as "--size CM", style as "--style STYLE", subject as "--subject SUBJECT"
 }
 
+Search is cli.Cli {
+  size as "--size LADDER"
+  style as "--style LADDER"
+  subject as "--subject LADDER"
+  minutes as "--minutes LADDER"
+  count as "-n --count"
+}
+
 const exit_refused: u8 = 1
 const exit_bad_usage: u8 = 2
 const exit_file_trouble: u8 = 3
+
+fn Search.query(self) -> Query {
+  var conditions = List<ladders.Ladder>()
+  for field in Field.all {
+    typed = match field {
+      :size => @size
+      :style => @style
+      :subject => @subject
+      :minutes => @minutes
+    }
+
+    if typed is some(text) { conditions.push(ladders.parse(field, text)) }
+  }
+
+  Query.new(conditions, @count)
+}
 
 fn run(folder: Path, command: Command) -> Text {
   match command {
@@ -42,6 +80,7 @@ fn run(folder: Path, command: Command) -> Text {
       commands.add(folder, Design { name, size, style, subject, minutes }, add.replace)
     }
     :remove(name) => commands.remove(folder, name)
+    :search(options) => commands.find(folder, options.query(), options.explain)
     :export => commands.export(folder)
   }
 }
@@ -63,6 +102,8 @@ fn main() -> u8 {
     return match e {
       commands.Refusal(refusal) => report(exit_refused, refusal_message(refusal))
       designs.Problem(problem) => report(exit_bad_usage, problem.message)
+      ladders.BadLadder(it) => report(exit_bad_usage, "--{it.field} \"{it.rung}\": {it.reason}")
+      search.BadQuery(it) => report(exit_bad_usage, it.message)
       store.NoStore(it) => report(exit_file_trouble, "{it.folder} isn't a store (init makes one)")
       trees.Damaged(it) => report(exit_file_trouble, "{it.file} is damaged: {it.reason}")
       io.Error(error) => report(exit_file_trouble, error.unquoted())

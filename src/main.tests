@@ -53,12 +53,61 @@ test "a wrong command line or folder is reported" with scenarios {
   })
 }
 
+const loose_search = "book search --size 8..10,4..12@1 --subject animal/fish/koi,parent@1,any@4"
+
+test "a search says what each design concedes" with scenarios {
+  with_store([add_koi, add_rose, add_wren], () => {
+    expect run_command(loose_search) == CommandResult {
+      stdout: """
+        penalty  name  size  style       subject      minutes  conceded
+              2  Koi     12  japanese    animal/fish      180  size to 4..12 (+1), subject to animal/fish (+1)
+              4  Rose     8  old school  flower            60  subject to any (+4)
+              5  Wren     5  dotwork     animal/bird       45  size to 4..12 (+1), subject to any (+4)
+        Found 3 of 5. No more fit, even with every concession.
+
+        """,
+    }
+
+    expect run_command("book search --minutes ..50").stdout.contains("45  nothing\n")
+    expect run_command("{loose_search} --minutes ..30")
+      == CommandResult { stdout: "No design fits, even with every concession.\n" }
+  })
+}
+
+test "a search stops reading once it has enough" with scenarios {
+  with_store([add_koi, add_rose], () => {
+    expect run_command("{loose_search} -n 1 --explain").stdout == """
+      penalty  read                     already settled  new entries  new pages
+            0  size 8..10                             0            1          1
+            0  subject animal/fish/koi                0            0          1
+            1  size 4..12                             0            1          0
+            1  subject animal/fish                    0            1          0
+
+      penalty  name  size  style     subject      minutes  conceded
+            2  Koi     12  japanese  animal/fish      180  size to 4..12 (+1), subject to animal/fish (+1)
+
+      """
+  })
+}
+
+test "a wrong query is reported" with scenarios {
+  with_store([], () => {
+    expect run_command("book search")
+      == failure(2, "give at least one of --size, --style, --subject and --minutes")
+    expect run_command("book search --size 8,9@2,10@1")
+      == failure(2, `--size "10@1": a rung can't cost less than the one before it`)
+    expect run_command("book search --size 8 -n 0").exit_code == 2
+    expect run_command("book search --size 8 --size 9").exit_code == 2
+  })
+}
+
 table Sharer | command: Str {
   add        | add_rose
   replace    | "book add koi --size 9 --style dotwork --subject animal --minutes 20 --replace"
   remove     | "book remove Koi"
   init       | "book init"
   export     | "book export"
+  search     | loose_search
 }
 
 test "two commands at once act as if one ran after the other" with scenarios {

@@ -1,11 +1,12 @@
 // What each command does. Each returns the text to print.
+import io
 import ./designs { Design }
 import ./reports
 import ./search { Query }
 import ./spreadsheets
 import ./store
 
-pub type Refusal = name_taken(Text) | no_such_design(Text)
+pub type Refusal = name_taken(Text) | no_such_design(Text) | not_utf8
 
 pub fn init(folder: Path) -> Text {
   store.create(folder)
@@ -14,6 +15,11 @@ pub fn init(folder: Path) -> Text {
 
 pub fn add(folder: Path, typed: Design, replaces: Bool) -> Text {
   save(folder, [typed.normalized()], replaces)
+}
+
+pub fn import_sheet(folder: Path, sheet: Path?, replaces: Bool) -> Text {
+  text = io.reader_or_stdin(sheet).read_all().into_text() else fail Refusal.not_utf8
+  save(folder, spreadsheets.parse(text), replaces)
 }
 
 // Saving a design that's already there isn't refused, so that a command can be run again if a

@@ -6,6 +6,7 @@ import ./commands
 import ./designs { Amount, Design, Field }
 import ./ladders
 import ./search { Query }
+import ./spreadsheets
 import ./store
 import ./trees
 
@@ -13,11 +14,12 @@ import ./trees
 data Options { store: cli.File, command: Command }
 
 type Command =
-  | init                  // make an empty store
-  | add(name: Text, Add)  // save a design
-  | remove(name: Text)    // remove a design
-  | search(Search)        // find the designs that concede the least
-  | export                // print every design as CSV
+  | init                                        // make an empty store
+  | add(name: Text, Add)                        // save a design
+  | remove(name: Text)                          // remove a design
+  | search(Search)                              // find the designs that concede the least
+  | import_sheet(file: cli.FileOrDash, Import)  // save every design in a CSV file, or none of them
+  | export                                      // print every design as CSV
 
 data Add {
   size: Amount,     // its longest side, in centimeters
@@ -25,6 +27,10 @@ data Add {
   subject: Text,    // from general to particular, as in animal/fish/koi
   minutes: Amount,  // the sitting time
   replace: Bool,    // replace a different design that has this name
+}
+
+data Import {
+  replace: Bool,  // replace different designs that have these names
 }
 
 data Search {
@@ -39,6 +45,9 @@ data Search {
 type Count = Size where it >= 1, "must be 1 or more"
 
 Options is cli.Cli { store as "STORE", command as "COMMAND" }
+
+Command is cli.Cli { import_sheet as "import" }
+Import is cli.Cli
 
 Add is cli.Cli {
   size as "--size CM", style as "--style STYLE", subject as "--subject SUBJECT"
@@ -81,6 +90,7 @@ fn run(folder: Path, command: Command) -> Text {
     }
     :remove(name) => commands.remove(folder, name)
     :search(options) => commands.find(folder, options.query(), options.explain)
+    :import_sheet(file, options) => commands.import_sheet(folder, file.path(), options.replace)
     :export => commands.export(folder)
   }
 }
@@ -92,6 +102,7 @@ fn report(exit_code: u8, message: Str) -> u8 {
 fn refusal_message(refusal: commands.Refusal) -> Text {
   match refusal {
     :name_taken(name) => "a different design is named \"{name}\" (--replace overwrites it)"
+    :not_utf8 => "the CSV isn't UTF-8"
     :no_such_design(name) => "no design is named \"{name}\""
   }
 }
@@ -101,6 +112,7 @@ fn main() -> u8 {
   output = run(options.store.path(), options.command) catch e {
     return match e {
       commands.Refusal(refusal) => report(exit_refused, refusal_message(refusal))
+      spreadsheets.BadSheet(it) => report(exit_refused, "line {it.line}: {it.reason}")
       designs.Problem(problem) => report(exit_bad_usage, problem.message)
       ladders.BadLadder(it) => report(exit_bad_usage, "--{it.field} \"{it.rung}\": {it.reason}")
       search.BadQuery(it) => report(exit_bad_usage, it.message)

@@ -1,6 +1,6 @@
 // These tests run the real main on a simulated machine.
 import server/scenarios {
-  CommandResult, check_all_or_nothing, check_concurrent, run_command, start_command,
+  CommandResult, check_all_or_nothing, check_concurrent, run_command, start_command, write_file,
 }
 
 const header = "name,size,style,subject,minutes\n"
@@ -50,6 +50,23 @@ test "a wrong command line or folder is reported" with scenarios {
     expect run_command("nowhere export") == failure(3, "nowhere: no such file or folder")
     expect run_command(". export") == failure(3, ". isn't a store (init makes one)")
     expect run_command("--help").stdout.contains("usage")
+  })
+}
+
+const sheet = "{header}Moth,7,dotwork,animal/insect,50\nKoi,20,japanese,animal/fish,300\n"
+
+test "an import saves every design or none" with scenarios {
+  with_store([add_koi], () => {
+    write_file("sheet.csv", sheet)
+    expect run_command("book import sheet.csv")
+      == failure(1, `a different design is named "Koi" (--replace overwrites it)`)
+    expect run_command("book import - --replace", input: "{sheet}Fern,3,dotwork,,20\n")
+      == failure(1, "line 4: no part of a style or a subject can be blank")
+    expect run_command("book import -", input: [0xff]) == failure(1, "the CSV isn't UTF-8")
+    expect run_command("book export").stdout == "{header}Koi,12,japanese,animal/fish,180\n"
+
+    expect run_command("book import sheet.csv --replace").stdout == "Saved 2 designs.\n"
+    expect run_command("book export").stdout == sheet
   })
 }
 
@@ -125,6 +142,17 @@ test "whatever fails, a change happens completely or not at all" with scenarios 
   with_store(setup[..each(1, 2)], () => {
     // If the disk refuses to remove the merged file, it stays until the next change.
     check_all_or_nothing(command, reads: ["book export"], ignored_files: ["book/1.segment"])
+  })
+}
+
+test "whatever fails during an import, the designs and their indexes agree" with scenarios {
+  with_store([add_koi, add_wren], () => {
+    check_all_or_nothing(
+      "book import - --replace",
+      input: sheet,
+      reads: ["book export", loose_search],
+      ignored_files: ["book/2.segment"],
+    )
   })
 }
 

@@ -58,3 +58,8 @@ pub fn find(folder: Path, query: Query, explains: Bool) -> Text {
   if not explains { return reports.results(answer) }
   "{reports.explanation(answer)}\n{reports.results(answer)}"
 }
+
+pub fn check_store(folder: Path) -> Text {
+  var snapshot = store.open(folder)
+  "The store is sound, and has {snapshot.verify().with_noun("design", "designs")}.\n"
+}

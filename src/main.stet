@@ -20,6 +20,7 @@ type Command =
   | search(Search)                              // find the designs that concede the least
   | import_sheet(file: cli.FileOrDash, Import)  // save every design in a CSV file, or none of them
   | export                                      // print every design as CSV
+  | check                                       // read the whole store, and report any damage
 
 data Add {
   size: Amount,     // its longest side, in centimeters
@@ -92,6 +93,7 @@ fn run(folder: Path, command: Command) -> Text {
     :search(options) => commands.find(folder, options.query(), options.explain)
     :import_sheet(file, options) => commands.import_sheet(folder, file.path(), options.replace)
     :export => commands.export(folder)
+    :check => commands.check_store(folder)
   }
 }
 

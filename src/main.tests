@@ -1,6 +1,7 @@
 // These tests run the real main on a simulated machine.
 import server/scenarios {
-  CommandResult, check_all_or_nothing, check_concurrent, run_command, start_command, write_file,
+  CommandResult, check_all_or_nothing, check_concurrent, run_command, read_file_bytes, remove_file,
+  start_command, write_file,
 }
 
 const header = "name,size,style,subject,minutes\n"
@@ -150,9 +151,36 @@ test "whatever fails during an import, the designs and their indexes agree" with
     check_all_or_nothing(
       "book import - --replace",
       input: sheet,
-      reads: ["book export", loose_search],
+      reads: ["book export", "book check", loose_search],
       ignored_files: ["book/2.segment"],
     )
+  })
+}
+
+test "check reports a change to any byte, and no command gives a wrong answer" with scenarios {
+  path = each("book/manifest", "book/1.segment")
+  with_store([add_koi], () => {
+    expect run_command("book check").stdout == "The store is sound, and has 1 design.\n"
+    right_answers = [loose_search, "book export"].map(command => (command, run_command(command)))
+    good = read_file_bytes(path) else panic("the store has this file")
+    for at in 0..good.size {
+      var bad = copy good
+      bad[at] ^= 0x10
+      write_file(path, bad)
+      reported = run_command("book check")
+      expect reported.exit_code == 3 and reported.stderr.starts_with("flash: {path} is damaged: ")
+      for (command, right) in right_answers {
+        answer = run_command(command)
+        expect answer == right or answer == reported
+      }
+    }
+  })
+}
+
+test "a missing file is reported" with scenarios {
+  with_store([add_koi], () => {
+    remove_file("book/1.segment")
+    expect run_command(add_rose) == failure(3, "book/1.segment: no such file or folder")
   })
 }
 

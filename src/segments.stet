@@ -127,6 +127,25 @@ pub fn Segment.live_designs(edit self) -> List<Design> {
   live
 }
 
+// Reads every page, and fails unless each index is exactly what the designs call for.
+pub fn Segment.verify(edit self) {
+  all = @all_designs()
+  if all.size != @summary.rows { fail damaged(@file, "it has the wrong number of designs") }
+
+  @verify_index(@summary.roots.names, name_entries(all), "name")
+  for field in Field.all {
+    @verify_index(@summary.roots.index(field), field_entries(all, field), field.name)
+  }
+}
+
+fn Segment.verify_index(edit self, index: trees.Link, expected: [trees.Entry], name: Str) {
+  var found = List<trees.Entry>()
+  @reader.scan(index, keys.everything(), entry => found.push(entry))
+  if found != expected {
+    fail damaged(@file, "the {name} index doesn't match the designs")
+  }
+}
+
 fn Segment.all_designs(edit self) -> List<Design> {
   var all = List<Design>()
   @reader.scan(@summary.roots.designs, keys.everything(), entry => {

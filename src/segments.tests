@@ -36,3 +36,13 @@ test "a removed design isn't found" {
   expect segment.row_named(designs.name_key("Wren")) is none
   expect segment.rows_in(:size, keys.everything()) == [1, 0]
 }
+
+test "verifying finds an index that's intact but wrong" {
+  var segment = open_samples(each(1, 4096))
+  segment.verify()
+  segment.summary.roots.style = segment.summary.roots.subject
+  expect segment.verify() fails trees.Damaged {
+    reason: "the style index doesn't match the designs",
+    ..,
+  }
+}

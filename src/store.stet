@@ -82,6 +82,12 @@ pub fn Snapshot.design(edit self, row: Row) -> Design {
   panic("a row comes from the snapshot's own indexes")
 }
 
+// Fails if anything is damaged, and otherwise returns the number of designs.
+pub fn Snapshot.verify(edit self) -> Int {
+  for edit segment in @segments { segment.verify() }
+  @segments.sum(segment => segment.summary.fill().live)
+}
+
 pub fn Snapshot.pages_read(self) -> Int { @segments.sum(segment => segment.pages_read()) }
 
 // Edits that haven't been saved yet. `added` is found by the keys of the designs' names.

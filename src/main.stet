@@ -43,7 +43,7 @@ data Search {
   explain: Bool,     // list the index reads too
 }
 
-type Count = Size where it >= 1, "must be 1 or more"
+type Count = Int where it >= 1, "must be 1 or more"
 
 Options is cli.Cli { store as "STORE", command as "COMMAND" }
 

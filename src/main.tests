@@ -86,6 +86,7 @@ test "a search says what each design concedes" with scenarios {
         """,
     }
 
+    expect run_command("{loose_search} -n 9223372036854775807").exit_code == 0
     expect run_command("book search --minutes ..50").stdout.contains("45  nothing\n")
     expect run_command("{loose_search} --minutes ..30")
       == CommandResult { stdout: "No design fits, even with every concession.\n" }

@@ -6,14 +6,14 @@ import ./ladders { Ladder, Rung }
 import ./store { Snapshot }
 import ./widening { Match, Penalty, Widening }
 
-pub type Query { ladders: List<Ladder>, wanted: Size }
+pub type Query { ladders: List<Ladder>, wanted: Int }
 
 pub table BadQuery  | message: Str {
   no_condition      | "give at least one of --size, --style, --subject and --minutes"
   penalty_too_large | "the penalties can add up to more than 9,223,372,036,854,775,807"
 }
 
-pub fn Query.new(take conditions: List<Ladder>, wanted: Size) -> Query {
+pub fn Query.new(take conditions: List<Ladder>, wanted: Int) -> Query {
   if conditions.is_empty() { fail BadQuery.no_condition }
 
   dearest = conditions.sum(ladder => i128(ladder.rungs[ladder.rungs.size - 1].penalty))
@@ -28,7 +28,7 @@ pub data Found { design: Design, penalty: Penalty, concessions: List<Concession>
 // One read of a rung's new index ranges, and how many designs were settled before it.
 pub data Read { field: Field, rung: Rung, settled_before: Size, entries: Size, pages: Int }
 
-pub data Answer { wanted: Size, found: List<Found>, reads: List<Read> }
+pub data Answer { wanted: Int, found: List<Found>, reads: List<Read> }
 
 pub fn run(edit snapshot: Snapshot, query: Query) -> Answer {
   var widening = Widening.new(query.ladders.map(ladder => ladder.penalties()), query.wanted)

@@ -21,13 +21,13 @@ pub data Step { ladder: Size, rung: Size, penalty: Penalty }
 type Progress { penalties: Penalties, rungs_read: Size = 0, admitted: Map<Row, Penalty> = Map() }
 
 pub type Widening {
-  wanted: Size,
+  wanted: Int,
   ladders: List<Progress>,
   queue: Heap<Match> = Heap(),
   pub readonly settled: List<Match> = [],  // These are the answer, cheapest first.
 }
 
-pub fn Widening.new(ladders: [Penalties], wanted: Size) -> Widening {
+pub fn Widening.new(ladders: [Penalties], wanted: Int) -> Widening {
   require ladders.size > 0
 
   Widening { wanted, ladders: ladders.map(penalties => Progress { penalties }) }

@@ -37,6 +37,15 @@ pub fn Unread.new() -> Unread { Unread { gaps: [everything()] } }
 
 // Returns the parts of the range that were unread, and marks them as read.
 pub fn Unread.take_range(edit self, range: Range) -> List<Range> {
+  // Just the keys that the range newly admits are read, and they never will be again.
+  claim every key: [u8] {
+    covers(result, key) == (range.has(key) and covers(old @gaps, key))
+  }
+
+  claim every key: [u8] {
+    covers(@gaps, key) == (covers(old @gaps, key) and not range.has(key))
+  }
+
   var fresh = List<Range>(), left = List<Range>()
   for gap in @gaps {
     push_unless_empty(edit left, gap.low, lower(gap.high, range.low))
@@ -46,6 +55,10 @@ pub fn Unread.take_range(edit self, range: Range) -> List<Range> {
 
   @gaps = left
   fresh
+}
+
+spec fn covers(ranges: [Range], key: [u8]) -> Bool {
+  any range in ranges { range.has(key) }
 }
 
 fn push_unless_empty(edit ranges: List<Range>, low: [u8], high: [u8]) {

@@ -7,6 +7,12 @@ pub data Fill { live: Size, removed: Size }
 // the later ones together, so there are at most about log2(n) segments and a design is rewritten
 // about log2(n) times. None of them is mostly removed designs.
 pub fn segments_to_keep(segments: [Fill], added: Size) -> Size {
+  claim result <= segments.size
+  claim every at in 0..result {
+    segments[at].live > segments[at + 1..].sum(newer => newer.live) + added
+      and segments[at].removed <= segments[at].live
+  }
+
   var kept = segments.size, later: Int = added
   for at, segment in reverse segments {
     if segment.live <= later or segment.removed > segment.live { kept = at }

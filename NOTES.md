@@ -3,7 +3,8 @@
 ## Open questions
 - **Which of several equally cheap designs are shown when there's room for only some?** SPEC.md
   doesn't say, and it wants widening to stop as soon as enough are settled. So the search shows
-  those that it has already found, most recently saved first, and reads no further for a tie.
+  those that it finds first, and reads no further for a tie. Among designs that are found together,
+  the most recently saved comes first.
 - **Must a rung contain the one before it?** Here it needn't. Each rung adds what it names to all
   that the earlier rungs admit, so `koi,dragon@2` means "a koi, or a dragon at a penalty of 2".
 
@@ -17,3 +18,22 @@
 5. A change that was reported as saved survives a crash or a power cut, and one that was
    interrupted happened completely or not at all.
 6. A damaged file is reported. It never gives me a wrong answer.
+
+## Other rules
+- A search needs at least one condition. A field that has none doesn't matter.
+- A later rung may be free, as in `koi,dragon@0`. It's still listed as a concession, and the strict
+  rungs are read first.
+- A query is refused if its penalties could add up to more than fits in a signed 64-bit number.
+- A size and a sitting time are whole numbers, from 1 up.
+- Names are trimmed, and two that differ only in case name the same design.
+- Styles and subjects are saved in lower case, with no spaces around their parts. They can't have a
+  comma, an @ or a blank part, or begin with the part `any` or `parent`, as a ladder couldn't name
+  them. Neither they nor names can have control characters.
+- Saving a design exactly as it's already stored succeeds, so an `add` or an `import` can be run
+  again after a crash. The design then counts as the most recently saved.
+- An import finds its columns by name and ignores others. It's refused if it has a name twice.
+- An export is in the order of saving, and exact, with nothing escaped for a spreadsheet. It reads
+  no index, so exporting and importing into a new store recovers from a damaged index.
+- A change that exits with 3 may or may not have been saved, but never in part.
+- If an `init` is interrupted, run it again. It refuses a folder that has segments but no manifest.
+- A merged file that couldn't be removed stays until the next change, and isn't read.

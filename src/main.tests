@@ -193,6 +193,95 @@ test "check reports a change to any byte, and no command gives a wrong answer" w
   })
 }
 
+// These leave 1.segment with five designs and a removed one, 2.segment with two and 3.segment
+// with one. Adding a design then merges the last two segments, and leaves the first alone.
+fn with_three_segments(scene: fn()) {
+  with_store([], () => {
+    for names in ["a b c d e f", "g h", "i"] {
+      rows = names.words().map(name => "{name},{4 + name[0] % 8},dotwork,animal/fish,30\n")
+      expect run_command("book import -", input: header + rows.join("")).exit_code == 0
+    }
+
+    expect run_command("book remove b").exit_code == 0
+    expect files_in_book() == ["1.segment", "2.segment", "3.segment", "manifest"]
+    scene()
+  })
+}
+
+fn files_in_book() -> List<Text> { io.list_names("book") }
+
+const three_segment_files: List<Text> = [
+  "book/manifest", "book/1.segment", "book/2.segment", "book/3.segment",
+]
+
+const whole_search = "{loose_search} --style any --minutes any -n 20"
+
+test "damage to any of several segments is reported, and gives no wrong answer" with scenarios {
+  path = each(three_segment_files)
+  with_three_segments(() => {
+    expect run_command("book check").stdout == "The store is sound, and has 8 designs.\n"
+    right_answers = [whole_search, "book export"].map(command => (command, run_command(command)))
+    good = read_file_bytes(path) else panic("the store has this file")
+    for at in 0..good.size {
+      var flipped = copy good
+      flipped[at] ^= u8(1) << (at % 8)
+      for bad in [flipped, good[..at].list()] {
+        write_file(path, bad)
+        expect reports_damage(run_command("book check"), path)
+        for (command, right) in right_answers {
+          answer = run_command(command)
+          expect answer == right or reports_damage(answer, path)
+        }
+      }
+    }
+  })
+}
+
+fn reports_damage(result: CommandResult, path: Str) -> Bool {
+  result.exit_code == 3
+    and result.stdout.is_empty()
+    and result.stderr.starts_with("flash: {path} is damaged: ")
+}
+
+test "a merge never passes a damaged design off as sound" with scenarios {
+  path = "book/2.segment"
+  with_three_segments(() => {
+    right = run_command("book export").stdout + "Rose,8,old school,flower,60\n"
+    good = three_segment_files.map(file => (file, read_file_bytes(file) else panic("it's there")))
+    for at in 0..good[2].1.size {
+      for (file, contents) in good { write_file(file, contents) }
+      var bad = copy good[2].1
+      bad[at] ^= 1
+      write_file(path, bad)
+
+      // The merge reads no field's index, so it mends damage to one.
+      added = run_command(add_rose)
+      if added.exit_code == 0 {
+        expect run_command("book export").stdout == right
+        expect run_command("book check").exit_code == 0
+      } else {
+        expect reports_damage(added, path) and read_file_bytes("book/manifest") == good[0].1
+      }
+    }
+  })
+}
+
+test "every command reports the loss of any one file" with scenarios {
+  path = each(three_segment_files)
+  reason = if path == "book/manifest" {
+    " is damaged: it's missing"
+  } else {
+    ": no such file or folder"
+  }
+
+  with_three_segments(() => {
+    remove_file(path)
+    for command in ["book check", "book export", whole_search, add_rose, "book remove a"] {
+      expect run_command(command) == failure(3, "{path}{reason}")
+    }
+  })
+}
+
 test "a missing file is reported" with scenarios {
   with_store([add_koi], () => {
     remove_file("book/1.segment")

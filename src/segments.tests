@@ -46,3 +46,72 @@ test "verifying finds an index that's intact but wrong" {
     ..,
   }
 }
+
+// Returns the samples' segment, with one more tree in its file. All its checksums are right.
+fn with_forged_tree(take entries: List<trees.Entry>) -> (Segment, trees.Link) {
+  var segment = open_samples(4096), contents = copy Fs.files["1.segment"]
+  root = trees.write(edit contents, entries, 4096)
+  Fs.files["1.segment"] = contents
+  (Segment.new(segment.summary, io.open("1.segment")), root)
+}
+
+type Forgery = lost_entry | extra_entry | other_key | other_row
+
+fn Forgery.apply(self, take entries: List<trees.Entry>) -> List<trees.Entry> {
+  last = entries.size - 1
+  match self {
+    :lost_entry => entries.truncate(last)
+    :extra_entry => entries.push(trees.Entry { key: [0xfe], value: [0] })
+    :other_key => entries[last].key.push(0)
+    :other_row => entries[last].value[0] = (entries[last].value[0] + 1) % 3
+  }
+
+  entries
+}
+
+test "verifying compares the name index with the designs" {
+  var (segment, forged) = with_forged_tree(each(Forgery.all).apply(name_entries(samples())))
+  segment.verify()
+  segment.summary.roots.names = forged
+  expect segment.verify() fails trees.Damaged {
+    reason: "the name index doesn't match the designs",
+    ..,
+  }
+}
+
+test "verifying compares each field's index with the designs" {
+  field = each(Field.all)
+  var (segment, forged) = with_forged_tree(each(Forgery.all).apply(field_entries(samples(), field)))
+  segment.verify()
+  match field {
+    :size => segment.summary.roots.size = forged
+    :style => segment.summary.roots.style = forged
+    :subject => segment.summary.roots.subject = forged
+    :minutes => segment.summary.roots.minutes = forged
+  }
+
+  expect segment.verify() fails trees.Damaged(damage)
+    and damage == damaged("1.segment", "the {field} index doesn't match the designs")
+}
+
+test "verifying counts the designs" {
+  var segment = open_samples(4096)
+  segment.summary.rows = each(2, 4)
+  expect segment.verify() fails trees.Damaged { reason: "it has the wrong number of designs", .. }
+}
+
+test "an index entry that names no row is reported" {
+  (rows, reason) =
+    each((u8(3), "an index has a row that doesn't exist"), (0x80, "a row number is cut short"))
+  var (segment, forged) = with_forged_tree([trees.Entry { key: keys.of_number(8), value: [rows] }])
+  segment.summary.roots.size = forged
+  expect segment.rows_in(:size, keys.everything()) fails trees.Damaged(damage)
+    and damage == damaged("1.segment", reason)
+}
+
+test "a design that's missing or garbled is reported" {
+  var (segment, forged) = with_forged_tree([trees.Entry { key: keys.of_number(0), value: [0xff] }])
+  segment.summary.roots.designs = forged
+  expect segment.design(0) fails trees.Damaged { reason: "a design can't be decoded", .. }
+  expect segment.design(1) fails trees.Damaged { reason: "row 1 is missing", .. }
+}

@@ -108,3 +108,21 @@ test "a merged file that was left behind is ignored, and goes at the next change
   change("book", (edit pending) => pending.put(sample("b")))
   expect io.list_names("book") == ["2.segment", "manifest"]
 }
+
+test "verifying counts the designs in every segment, and finds a wrong index in any of them" {
+  create("book")
+  for n in 0..11 { change("book", (edit pending) => pending.put(sample("{n}"))) }
+  change("book", (edit pending) => { expect pending.remove("0") })
+  var sound = open("book")
+  expect sound.segments.size == 3 and sound.verify() == 10
+
+  var manifest = read_manifest(io.Folder.open_to_read("book"))
+  edit summary = manifest.segments[each(0..3)]
+  summary.roots.names = summary.roots.style
+  file = "book/{segment_name(summary.number)}"
+  io.save("book/manifest", manifest.encode())
+
+  var forged = open("book")
+  expect forged.verify() fails trees.Damaged(damage)
+    and damage == trees.damaged(file, "the name index doesn't match the designs")
+}

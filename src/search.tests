@@ -1,23 +1,40 @@
+import io
+import random
 import system { FakeDisk }
 
 with Fs, Disk, FileInfo, FileControl = FakeDisk.new()
 
 // The model below follows SPEC.md, and uses none of the program's keys, indexes or widening.
-table Category | path: Str {
-  animal       | "animal"
-  cat          | "animal/cat"
-  lion         | "animal/cat/lion"
-  cat_fish     | "animal/cat-fish"
-  plant        | "plant"
+table Category | path: Str         | parent: Str {
+  animal       | "animal"          | "any"
+  cat          | "animal/cat"      | "animal"
+  lion         | "animal/cat/lion" | "animal/cat"
+  cat_fish     | "animal/cat-fish" | "animal"
+  cat0         | "animal/cat0"     | "animal"
+  plant        | "plant"           | "any"
 }
 
 type Small = Int where 1 <= it <= 4
 type Increase = Int where 0 <= it <= 3
 data Drawn { name: u8, size: Small, style: Category, subject: Category, minutes: Small }
+type DrawnEdit = put(Drawn) | remove(u8)
+type Edit = put(Design) | remove(Text)
 
-// A rung for any field: a number uses the ends, and a category uses the path.
-data DrawnRung { ends: (Small, Small), category: Category, is_any: Bool, increase: Increase }
-data Condition { field: Field, rungs: List<(DrawnRung, Int)> }
+// A rung for any field: a number uses the ends and the form, and a category uses the path, or the
+// parent of the rung before it if it climbs.
+type Form = between | exactly | up_to | at_least
+
+data DrawnRung {
+  ends: (Small, Small),
+  form: Form,
+  category: Category,
+  climbs: Bool,
+  is_any: Bool,
+  increase: Increase,
+}
+
+data ModelRung { typed: Text, label: Text, least: Int = 0, most: Int = 0, penalty: Int }
+data Condition { field: Field, rungs: List<ModelRung> }
 
 fn Drawn.design(self) -> Design {
   Design {
@@ -29,65 +46,99 @@ fn Drawn.design(self) -> Design {
   }
 }
 
-fn DrawnRung.label(self, field: Field) -> Text {
-  if @is_any { return "any" }
-  if field is :style | :subject { return @category.path }
-  "{min(@ends.0, @ends.1)}..{max(@ends.0, @ends.1)}"
-}
-
-fn DrawnRung.admits(self, field: Field, design: Design) -> Bool {
-  (least, most) = (min(@ends.0, @ends.1), max(@ends.0, @ends.1))
-  @is_any or match field {
-    :size => least <= design.size <= most
-    :minutes => least <= design.minutes <= most
-    :style => design.style == @category.path or design.style.starts_with("{@category.path}/")
-    :subject => design.subject == @category.path or design.subject.starts_with("{@category.path}/")
+fn DrawnEdit.resolved(self) -> Edit {
+  match self {
+    :put(drawn) => :put(drawn.design())
+    :remove(name) => :remove("design {name % 16}")
   }
 }
 
-fn condition(field: Field, drawn: [DrawnRung]) -> Condition? {
-  var rungs = [(try drawn.first(), 0)].list()
-  for rung in drawn[1..].first_items(3) {
-    rungs.push((rung, rungs[rungs.size - 1].1 + rung.increase))
+// The ends of a range of numbers are multiplied by `scale`.
+fn DrawnRung.after(self, previous: ModelRung?, field: Field, scale: Int) -> ModelRung {
+  penalty = previous.map(rung => rung.penalty + @increase) else 0
+  if @is_any { return ModelRung { typed: "any", label: "any", penalty } }
+  if field is :style | :subject {
+    if @climbs and Category.all.first_where(it => previous?.label == it.path) is some(child) {
+      return ModelRung { typed: "parent", label: child.parent, penalty }
+    }
+
+    return ModelRung { typed: @category.path, label: @category.path, penalty }
   }
 
+  (low, high) = (scale * min(@ends.0, @ends.1), scale * max(@ends.0, @ends.1))
+  (typed, least, most) = match @form {
+    :between => ("{low}..{high}", low, high)
+    :exactly => ("{low}", low, low)
+    :up_to => ("..{high}", 0, high)
+    :at_least => ("{low}..", low, Int.max_value())
+  }
+
+  ModelRung { typed, label: typed, least, most, penalty }
+}
+
+fn ModelRung.admits(self, field: Field, design: Design) -> Bool {
+  @label == "any" or match field {
+    :size => @least <= design.size <= @most
+    :minutes => @least <= design.minutes <= @most
+    :style => design.style == @label or design.style.starts_with("{@label}/")
+    :subject => design.subject == @label or design.subject.starts_with("{@label}/")
+  }
+}
+
+fn condition(field: Field, drawn: [DrawnRung], scale: Int) -> Condition? {
+  if drawn.is_empty() { return none }
+
+  var rungs = List<ModelRung>()
+  for rung in drawn.first_items(4) { rungs.push(rung.after(rungs.last(), field, scale)) }
   Condition { field, rungs }
 }
 
 fn Condition.ladder(self) -> Ladder {
-  looser = @rungs[1..].map(((rung, penalty)) => ",{rung.label(@field)}@{penalty}")
-  ladders.parse(@field, @rungs[0].0.label(@field) + looser.join(""))
+  looser = @rungs[1..].map(rung => ",{rung.typed}@{rung.penalty}")
+  ladders.parse(@field, @rungs[0].typed + looser.join(""))
+}
+
+fn Condition.concession(self, design: Design) -> Text? {
+  if @rungs[0].admits(@field, design) { return none }
+  rung = try @rungs.first_where(rung => rung.admits(@field, design))
+  "{@field} {rung.label}"
 }
 
 // Returns the total penalty of every combination of rungs that admits the design.
 fn totals(conditions: [Condition], design: Design) -> List<Int> {
   [first, ..] = conditions else return [0]
   first.rungs
-    .filter(((rung, _)) => rung.admits(first.field, design))
-    .flat_map(((_, penalty)) => totals(conditions[1..], design).map(rest => penalty + rest))
+    .filter(rung => rung.admits(first.field, design))
+    .flat_map(rung => totals(conditions[1..], design).map(rest => rung.penalty + rest))
 }
 
-// Saves each batch as one change, so that the store has several segments and replaced designs.
-fn fill_store(batches: [List<Drawn>]) -> Map<Text, Design> {
+// Saves each batch as one change, so that the store has several segments, with designs in them that
+// were replaced or removed.
+fn fill_store(batches: [List<Edit>]) -> Map<Text, Design> {
   store.create("book")
   var saved = Map<Text, Design>()
   for batch in batches {
-    store.change("book", (edit change) => for drawn in batch { change.put(drawn.design()) })
-    for drawn in batch { saved[drawn.design().name] = drawn.design() }
+    store.change(
+      "book",
+      (edit change) => for step in batch {
+        match step {
+          :put(design) => {
+            change.put(design)
+            saved[design.name] = design
+          }
+          :remove(name) => {
+            was_saved = saved.swap_remove(name) is not none
+            expect change.remove(name) == was_saved
+          }
+        }
+      },
+    )
   }
 
   saved
 }
 
-test "a search agrees with trying every combination on every design" (
-  batches: List<List<Drawn>>,
-  drawn: [List<DrawnRung>; 4],
-  wanted: Small,
-) {
-  saved = fill_store(batches)
-  conditions = Field.all.filter_map(field => condition(field, drawn[Int(field)]))
-  if conditions.is_empty() { return }
-
+fn check_search(saved: Map<Text, Design>, conditions: [Condition], wanted: Size) {
   var snapshot = store.open("book")
   answer = run(edit snapshot, Query.new(conditions.map(it => it.ladder()), wanted))
   penalties = saved.values().filter_map(design => totals(conditions, design).min()).sorted()
@@ -104,20 +155,65 @@ test "a search agrees with trying every combination on every design" (
   expect answer.reads.all(it => penalties.count(penalty => penalty < it.rung.penalty) < wanted)
   for Condition { field, rungs } in conditions {
     reads = answer.reads.filter(it => it.field == field)
-    expect reads.sum(it => it.entries) == saved.count(
-      (_, design) => rungs[..reads.size].any(((rung, _)) => rung.admits(field, design))
-    )
+    expect reads.sum(it => it.entries)
+      == saved.count((_, design) => rungs[..reads.size].any(rung => rung.admits(field, design)))
   }
 }
 
-fn Condition.concession(self, design: Design) -> Text? {
-  if @rungs[0].0.admits(@field, design) { return none }
-  (rung, _) = try @rungs.first_where(((rung, _)) => rung.admits(@field, design))
-  "{@field} {rung.label(@field)}"
+test "a search agrees with trying every combination on every design" (
+  batches: List<List<DrawnEdit>>,
+  drawn: [List<DrawnRung>; 4],
+  wanted: Small,
+) {
+  saved = fill_store(batches.map(batch => batch.map(step => step.resolved())))
+  conditions = Field.all.filter_map(field => condition(field, drawn[Int(field)], 1))
+  if not conditions.is_empty() { check_search(saved, conditions, wanted) }
+}
+
+fn pick<T: Copy>(edit rng: random.Rng, choices: [T]) -> T { choices[rng.below(choices.size)] }
+
+// One in five is a removal, and a tenth of the numbers are the largest that there are.
+fn random_edit(edit rng: random.Rng) -> Edit {
+  name = "design {rng.below(1500)}"
+  if rng.below(5) == 0 { return :remove(name) }
+
+  numbers = List.filled_by(2, _ => {
+    if rng.below(10) == 0 { Int.max_value() - rng.below(2) } else { 1 + rng.below(1100) }
+  })
+
+  (style, subject) = (pick(edit rng, Category.all).path, pick(edit rng, Category.all).path)
+  :put(Design { name, size: numbers[0], style, subject, minutes: numbers[1] })
+}
+
+fn random_rung(edit rng: random.Rng) -> DrawnRung {
+  DrawnRung {
+    ends: (1 + rng.below(4), 1 + rng.below(4)),
+    form: pick(edit rng, Form.all),
+    category: pick(edit rng, Category.all),
+    climbs: rng.below(2) == 0,
+    is_any: rng.below(8) == 0,
+    increase: rng.below(4),
+  }
+}
+
+test "searches agree with it too on hundreds of designs, in trees of several pages" (seed: u64) {
+  set_time_limit(120s)
+  var rng = random.new(seed)
+  saved =
+    fill_store([900, 200, 40, 8].map(size => List.filled_by(size, _ => random_edit(edit rng))))
+  expect saved.size > 400 and io.list_names("book").size >= 4
+
+  for wanted in [1, 2, 5, 20, 100, 2000] {
+    conditions = Field.all.filter_map(field => {
+      condition(field, List.filled_by(rng.below(5), _ => random_rung(edit rng)), 256)
+    })
+
+    if not conditions.is_empty() { check_search(saved, conditions, wanted) }
+  }
 }
 
 test "penalties may add up to the largest number, and no further" {
-  _ = fill_store([[Drawn { name: 1, size: 4, style: :cat, subject: :cat, minutes: 4 }]])
+  _ = fill_store([[:put(Design { name: "a", size: 4, style: "b", subject: "c", minutes: 4 })]])
   size = ladders.parse(:size, "1,any@9223372036854775806")
   var snapshot = store.open("book")
   answer = run(edit snapshot, Query.new([size, ladders.parse(:minutes, "1,any@1")], 1))

@@ -1,8 +1,9 @@
 // These tests run the real main on a simulated machine.
 import server/scenarios {
-  CommandResult, check_all_or_nothing, check_concurrent, run_command, read_file_bytes, remove_file,
-  start_command, write_file,
+  CommandResult, check_all_or_nothing, check_concurrent, power_loss, run_command, read_file_bytes,
+  remove_file, start_command, write_file,
 }
+import ./manifests
 
 const header = "name,size,style,subject,minutes\n"
 const add_koi = "book add Koi --size 12 --style japanese --subject animal/fish --minutes 180"
@@ -173,6 +174,84 @@ test "whatever fails during an import, the designs and their indexes agree" with
   })
 }
 
+test "whatever fails during the first init, running it again makes a store that lasts"
+    with scenarios {
+  folder = each("book", "shop/book")
+  here: Path = "."
+  path = here.inside(folder) else panic("it's below the working folder")
+  scenarios.run(main, autostart: false, () => {
+    first = simulate(() => run_command("{folder} init"))
+    if first.exit_code != 0 { expect run_command("{folder} init").exit_code == 0 }
+
+    power_loss()
+    expect run_command("{folder} export") == CommandResult { stdout: header }
+    expect io.list_names(path) == ["manifest"]
+  })
+}
+
+test "whatever fails during an init of a store that has designs, they're all kept" with scenarios {
+  with_three_segments(() => {
+    before = shown_state()
+    _ = simulate(() => run_command("book init"))
+    expect shown_state() == before
+
+    power_loss()
+    expect shown_state() == before
+    expect run_command("book init").exit_code == 0
+    expect shown_state() == before and files_in_book().size == 4
+  })
+}
+
+// What the commands that only read have to say about the store.
+fn shown_state() -> List<CommandResult> {
+  ["book export", "book check", whole_search].map(command => run_command(command))
+}
+
+const replace_a = "book add a --size 9 --style dotwork --subject animal --minutes 20 --replace"
+
+// Each of these leaves the oldest of three segments alone.
+table PartialMerge | command: Str    | names: Str               | files: Str {
+  add              | add_rose        | "a c d e f g h i j Rose" | "1.segment 4.segment manifest"
+  replace_oldest   | replace_a       | "c d e f g h i j a"      | "1.segment 4.segment manifest"
+  remove_middle    | "book remove h" | "a c d e f g i j"        | "1.segment 4.segment manifest"
+  remove_newest    | "book remove j" | "a c d e f g h i"        | "1.segment 2.segment manifest"
+}
+
+test "whatever fails, a merge of just the newer segments is all or nothing" with scenarios {
+  set_time_limit(120s)
+  merge = each(PartialMerge.all)
+  with_three_segments(() => {
+    // The next test says what becomes of the ignored files.
+    check_all_or_nothing(
+      merge.command,
+      reads: ["book export", "book check", whole_search],
+      ignored_files: ["book/2.segment", "book/3.segment"],
+    )
+  })
+}
+
+test "whatever fails in a merge, the next change leaves no file that isn't needed" with scenarios {
+  merge = each(PartialMerge.all)
+  with_three_segments(() => {
+    result = simulate(() => run_command(merge.command))
+
+    // A file may only outlast a successful change if that says so.
+    if result.exit_code == 0 and not result.stderr.contains("an old file is left") {
+      expect files_in_book().join(" ") == merge.files
+    }
+
+    expect run_command(add_wren).exit_code == 0
+    power_loss()
+    names = run_command("book export").stdout.lines()[1..].map(line => line.cut(',').0).join(" ")
+    expect names == "{merge.names} Wren"
+      or (result.exit_code != 0 and names == "a c d e f g h i j Wren")
+    expect run_command("book check").exit_code == 0
+
+    manifest = manifests.decode(io.read("book/manifest")) else panic("the store is sound")
+    expect files_in_book() == manifest.segments.map(it => "{it.number}.segment") + ["manifest"]
+  })
+}
+
 test "check reports a change to any byte, and no command gives a wrong answer" with scenarios {
   path = each("book/manifest", "book/1.segment")
   with_store([add_koi], () => {
@@ -193,11 +272,11 @@ test "check reports a change to any byte, and no command gives a wrong answer" w
   })
 }
 
-// These leave 1.segment with five designs and a removed one, 2.segment with two and 3.segment
+// These leave 1.segment with six designs and a removed one, 2.segment with two and 3.segment
 // with one. Adding a design then merges the last two segments, and leaves the first alone.
 fn with_three_segments(scene: fn()) {
   with_store([], () => {
-    for names in ["a b c d e f", "g h", "i"] {
+    for names in ["a b c d e f g", "h i", "j"] {
       rows = names.words().map(name => "{name},{4 + name[0] % 8},dotwork,animal/fish,30\n")
       expect run_command("book import -", input: header + rows.join("")).exit_code == 0
     }
@@ -219,7 +298,7 @@ const whole_search = "{loose_search} --style any --minutes any -n 20"
 test "damage to any of several segments is reported, and gives no wrong answer" with scenarios {
   path = each(three_segment_files)
   with_three_segments(() => {
-    expect run_command("book check").stdout == "The store is sound, and has 8 designs.\n"
+    expect run_command("book check").stdout == "The store is sound, and has 9 designs.\n"
     right_answers = [whole_search, "book export"].map(command => (command, run_command(command)))
     good = read_file_bytes(path) else panic("the store has this file")
     for at in 0..good.size {

@@ -32,22 +32,36 @@ pub fn paths_under(path: Str) -> Range { Range { low: of_path(path), high: conca
 
 // The parts of an index that a search hasn't read yet.
 pub type Unread { gaps: List<Range> }
+  claim every key: [u8] { times_covered(@gaps, key) <= 1 }
 
-pub fn Unread.new() -> Unread { Unread { gaps: [everything()] } }
+pub fn Unread.new() -> Unread {
+  claim every key: [u8] { result.has(key) == everything().has(key) }
+
+  Unread { gaps: [everything()] }
+}
 
 // Returns the parts of the range that were unread, and marks them as read.
 pub fn Unread.take_range(edit self, range: Range) -> List<Range> {
-  // Just the keys that the range newly admits are read, and they never will be again.
+  // Just the keys that the range newly admits are read, each once, and they never will be again.
   claim every key: [u8] {
-    covers(result, key) == (range.has(key) and covers(old @gaps, key))
+    times_covered(result, key) == Int(range.has(key) and (old self).has(key))
   }
 
-  claim every key: [u8] {
-    covers(@gaps, key) == (covers(old @gaps, key) and not range.has(key))
-  }
+  claim every key: [u8] { @has(key) == ((old self).has(key) and not range.has(key)) }
+
+  // Cutting at both ends of a backward range would leave two gaps that overlap.
+  if range.high <= range.low { return [] }
 
   var fresh = List<Range>(), left = List<Range>()
-  for gap in @gaps {
+  for at, gap in @gaps {
+    invariant every key: [u8] {
+      times_covered(fresh, key) == if range.has(key) { times_covered(@gaps[..at], key) } else { 0 }
+    }
+
+    invariant every key: [u8] {
+      times_covered(left, key) == if range.has(key) { 0 } else { times_covered(@gaps[..at], key) }
+    }
+
     push_unless_empty(edit left, gap.low, lower(gap.high, range.low))
     push_unless_empty(edit fresh, higher(gap.low, range.low), lower(gap.high, range.high))
     push_unless_empty(edit left, higher(gap.low, range.high), gap.high)
@@ -57,11 +71,17 @@ pub fn Unread.take_range(edit self, range: Range) -> List<Range> {
   fresh
 }
 
-spec fn covers(ranges: [Range], key: [u8]) -> Bool {
-  any range in ranges { range.has(key) }
+pub spec fn Unread.has(self, key: [u8]) -> Bool { times_covered(@gaps, key) > 0 }
+
+pub spec fn times_covered(ranges: [Range], key: [u8]) -> Int {
+  ranges.count(range => range.has(key))
 }
 
 fn push_unless_empty(edit ranges: List<Range>, low: [u8], high: [u8]) {
+  claim every key: [u8] {
+    times_covered(ranges, key) == times_covered(old ranges, key) + Int(low <= key and key < high)
+  }
+
   if low < high { ranges.push(Range { low, high }) }
 }
 

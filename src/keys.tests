@@ -24,6 +24,12 @@ test "a wider range leaves just its two new ends to read" {
   expect unread.take_range(numbers_between(7, 9)).is_empty()
 }
 
+test "a backward range reads nothing, and doesn't make a later one read keys twice" {
+  var unread = Unread.new()
+  expect unread.take_range(Range { low: of_number(9), high: of_number(3) }).is_empty()
+  expect unread.take_range(everything()) == [everything()]
+}
+
 type Digit = Int where 0 <= it <= 9
 
 test "each key is handed out once, by the first range that has it" (ends: List<(Digit, Digit)>) {

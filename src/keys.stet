@@ -1,5 +1,6 @@
 // Index keys and ranges of them. Keys sort as bytes do, and are built so that whatever a rung
 // admits is one range.
+part keys_rules
 
 // The keys from `low` up to `high`, without `high` itself.
 pub data Range { low: List<u8>, high: List<u8> }
@@ -13,6 +14,7 @@ pub fn only(key: [u8]) -> Range { Range { low: key, high: key + [0] } }
 
 pub fn of_number(number: Int) -> List<u8> {
   require number >= 0
+  claim result.size == 8 and big_endian(result) == number
 
   u64(number).be_bytes().list()
 }
@@ -20,6 +22,8 @@ pub fn of_number(number: Int) -> List<u8> {
 // Both ends are included.
 pub fn numbers_between(least: Int, most: Int) -> Range {
   require 0 <= least <= most
+  claim result.low.size == 8 and big_endian(result.low) == least
+  claim result.high.size == 8 and big_endian(result.high) == most + 1
 
   Range { low: of_number(least), high: (u64(most) + 1).be_bytes().list() }
 }

@@ -6,8 +6,29 @@ import ./designs { Design, Field }
 import ./keys
 import ./widening { Penalties, Penalty }
 
-pub data Rung { label: Text, range: keys.Range, penalty: Penalty }
-pub data Ladder { field: Field, rungs: List<Rung> }
+pub data Span { least: Int, most: Int } where 0 <= least <= most  // Both ends are included.
+pub type Values = anything | numbers(Span) | category(Text)
+pub data Rung { label: Text, values: Values, penalty: Penalty }
+
+pub type Ladder { pub readonly field: Field, pub readonly rungs: List<Rung> }
+  claim @rungs.size > 0 and can_be_ladder(@field, @rungs)
+
+// The first rung is free, none is cheaper than an earlier one, and each suits the field.
+pub spec fn can_be_ladder(field: Field, rungs: [Rung]) -> Bool {
+  (rungs.is_empty() or rungs[0].penalty == 0)
+    and (every i in 0..rungs.size {
+      every j in 0..i { rungs[j].penalty <= rungs[i].penalty }
+    })
+    and every rung in rungs { rung.suits(field) }
+}
+
+pub spec fn Rung.suits(self, field: Field) -> Bool {
+  match @values {
+    :anything => true
+    :numbers(_) => field is :size | :minutes
+    :category(_) => field is :style | :subject
+  }
+}
 
 pub data BadLadder { field: Field, rung: Text, reason: Text }
 
@@ -22,8 +43,13 @@ pub table Mistake | message: Str {
 }
 
 pub fn parse(field: Field, text: Str) -> Ladder {
+  claim if succeeds { result.field == field }
+
   var rungs = List<Rung>()
   for typed in text.split(',') {
+    invariant can_be_ladder(field, rungs)
+    invariant rungs.size + _rest.remaining().size > 0
+
     rung = parse_rung(field, typed, rungs) catch e {
       reason = match e {
         Mistake(mistake) => mistake.message
@@ -40,13 +66,22 @@ pub fn parse(field: Field, text: Str) -> Ladder {
 }
 
 fn parse_rung(field: Field, typed: Str, earlier: [Rung]) -> Rung {
+  claim if succeeds { result.suits(field) }
+  claim if succeeds {
+    if earlier.last() is some(previous) {
+      previous.penalty <= result.penalty
+    } else {
+      result.penalty == 0
+    }
+  }
+
   (values, price) = typed.cut('@')
   penalty = parse_penalty(price, earlier)
   word = unicode.name_key(values)
   if word == "any" { return any_rung(penalty) }
 
   match field {
-    :size | :minutes => Rung { label: word, range: parse_numbers(word), penalty }
+    :size | :minutes => Rung { label: word, values: :numbers(parse_numbers(word)), penalty }
     :style | :subject => if word == "parent" {
       parent_rung(earlier, penalty)
     } else {
@@ -67,7 +102,7 @@ fn parse_penalty(price: Str?, earlier: [Rung]) -> Penalty {
   penalty
 }
 
-fn parse_numbers(text: Str) -> keys.Range {
+fn parse_numbers(text: Str) -> Span {
   (first, rest) = text.cut_text("..")
   last = rest else first
   if first.is_empty() and last.is_empty() { fail Mistake.bad_numbers }
@@ -75,7 +110,7 @@ fn parse_numbers(text: Str) -> keys.Range {
   least = parse_end(first, 0)
   most = parse_end(last, Int.max_value())
   if least > most { fail Mistake.backward }
-  keys.numbers_between(least, most)
+  Span { least, most }
 }
 
 fn parse_end(text: Str, if_open: Int) -> Int {
@@ -85,10 +120,10 @@ fn parse_end(text: Str, if_open: Int) -> Int {
 
 fn whole_number(text: Str) -> Int? { text.trim().parse_digits(10) }
 
-fn any_rung(penalty: Penalty) -> Rung { Rung { label: "any", range: keys.everything(), penalty } }
+fn any_rung(penalty: Penalty) -> Rung { Rung { label: "any", values: :anything, penalty } }
 
 fn category_rung(category: Str, penalty: Penalty) -> Rung {
-  Rung { label: category, range: keys.paths_under(category), penalty }
+  Rung { label: category, values: :category(category), penalty }
 }
 
 // The parent of a top category, such as "animal", is everything.
@@ -101,8 +136,63 @@ fn parent_rung(earlier: [Rung], penalty: Penalty) -> Rung {
 
 pub fn Ladder.penalties(self) -> Penalties { @rungs.map(rung => rung.penalty) }
 
+// What a rung means. This looks at the design itself, and at no key.
+pub fn Rung.admits(self, field: Field, design: Design) -> Bool {
+  match (@values, field) {
+    (:anything, _) => true
+    (:numbers(span), :size) => span.least <= design.size <= span.most
+    (:numbers(span), :minutes) => span.least <= design.minutes <= span.most
+    (:category(ancestor), :style) => is_within(design.style, ancestor)
+    (:category(ancestor), :subject) => is_within(design.subject, ancestor)
+    else => false
+  }
+}
+
+fn is_within(category: Str, ancestor: Str) -> Bool {
+  claim result == keys.is_under(category, ancestor)
+
+  category.starts_with(ancestor) and (category.get(ancestor.size) else '/') == '/'
+}
+
+// Where an index keeps the designs that the rung admits.
+pub fn Rung.range(self) -> keys.Range {
+  match @values {
+    :anything => keys.everything()
+    :numbers(span) => keys.numbers_between(span.least, span.most)
+    :category(ancestor) => keys.paths_under(ancestor)
+  }
+}
+
+pub proof fn range_has_just_what_is_admitted(rung: Rung, field: Field, design: Design) {
+  require rung.suits(field)
+  claim rung.range().has(design.key(field)) == rung.admits(field, design)
+  claim keys.everything().has(design.key(field))
+
+  keys.everything_has_each_number(design.size)
+  keys.everything_has_each_number(design.minutes)
+  keys.everything_has_each_path(design.style)
+  keys.everything_has_each_path(design.subject)
+  match rung.values {
+    :anything => {}
+    :numbers(span) => {
+      keys.has_just_its_numbers(span.least, span.most, design.size)
+      keys.has_just_its_numbers(span.least, span.most, design.minutes)
+    }
+    :category(ancestor) => {
+      keys.has_just_its_paths(ancestor, design.style)
+      keys.has_just_its_paths(ancestor, design.subject)
+    }
+  }
+}
+
 // Returns the position of the first rung that admits the design, which is also the cheapest.
 pub fn Ladder.first_admitting(self, design: Design) -> Size? {
-  key = design.key(@field)
-  @rungs.find_where(rung => rung.range.has(key))
+  claim (result is none) == every rung in @rungs { not rung.admits(@field, design) }
+  claim if result is some(at) {
+    at < @rungs.size and @rungs[at].admits(@field, design) and every other, rung in @rungs {
+      if rung.admits(@field, design) { at <= other and @rungs[at].penalty <= rung.penalty }
+    }
+  }
+
+  @rungs.find_where(rung => rung.admits(@field, design))
 }

@@ -8,7 +8,7 @@ fn reason(field: Field, text: Str) -> Text {
 }
 
 test "numbers can be exact, or a range with open ends" {
-  expect parse(:size, "9,8..10@1,..12@2,5..@2,ANY@7").rungs.map(rung => rung.range) == [
+  expect parse(:size, "9,8..10@1,..12@2,5..@2,ANY@7").rungs.map(rung => rung.range()) == [
     keys.numbers_between(9, 9),
     keys.numbers_between(8, 10),
     keys.numbers_between(0, 12),

@@ -37,7 +37,7 @@ pub fn run(edit snapshot: Snapshot, query: Query) -> Answer {
     field = query.ladders[step.ladder].field
     rung = query.ladders[step.ladder].rungs[step.rung]
     pages_before = snapshot.pages_read()
-    ranges = unread[step.ladder].take_range(rung.range)
+    ranges = unread[step.ladder].take_range(rung.range())
     rows = ranges.flat_map(range => snapshot.rows_in(field, range))
     widening.admit(step.ladder, rows)
 

@@ -166,14 +166,9 @@ pub fn Rung.range(self) -> keys.Range {
 pub proof fn range_has_just_what_is_admitted(rung: Rung, field: Field, design: Design) {
   require rung.suits(field)
   claim rung.range().has(design.key(field)) == rung.admits(field, design)
-  claim keys.everything().has(design.key(field))
 
-  keys.everything_has_each_number(design.size)
-  keys.everything_has_each_number(design.minutes)
-  keys.everything_has_each_path(design.style)
-  keys.everything_has_each_path(design.subject)
   match rung.values {
-    :anything => {}
+    :anything => everything_has_each_design(field, design)
     :numbers(span) => {
       keys.has_just_its_numbers(span.least, span.most, design.size)
       keys.has_just_its_numbers(span.least, span.most, design.minutes)
@@ -183,6 +178,35 @@ pub proof fn range_has_just_what_is_admitted(rung: Rung, field: Field, design: D
       keys.has_just_its_paths(ancestor, design.subject)
     }
   }
+}
+
+// Whether the range has the keys of just those designs that the rung admits.
+pub spec fn Rung.is_kept_in(self, range: keys.Range, field: Field) -> Bool {
+  every design: Design {
+    if design.key(field) returns key { range.has(key) == @admits(field, design) }
+  }
+}
+
+pub proof fn is_kept_in_its_range(rung: Rung, field: Field) {
+  require rung.suits(field)
+  claim rung.is_kept_in(rung.range(), field)
+
+  prove every design: Design {
+    if rung.range() returns range and design.key(field) returns key {
+      range.has(key) == rung.admits(field, design)
+    }
+  } by {
+    range_has_just_what_is_admitted(rung, field, design)
+  }
+}
+
+pub proof fn everything_has_each_design(field: Field, design: Design) {
+  claim keys.everything().has(design.key(field))
+
+  keys.everything_has_each_number(design.size)
+  keys.everything_has_each_number(design.minutes)
+  keys.everything_has_each_path(design.style)
+  keys.everything_has_each_path(design.subject)
 }
 
 // Returns the position of the first rung that admits the design, which is also the cheapest.
@@ -195,4 +219,12 @@ pub fn Ladder.first_admitting(self, design: Design) -> Size? {
   }
 
   @rungs.find_where(rung => rung.admits(@field, design))
+}
+
+pub proof fn everything_has_every_design() {
+  claim every field: Field, design: Design {
+    if design.key(field) returns key { keys.everything().has(key) }
+  } by {
+    everything_has_each_design(field, design)
+  }
 }

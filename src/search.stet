@@ -1,12 +1,15 @@
 // Runs a query on a store: reads the index ranges that the widening asks for, and then fetches the
 // designs that it settled on.
+part search_rules
+
 import ./designs { Design, Field }
 import ./keys
 import ./ladders { Ladder, Rung }
 import ./store { Snapshot }
-import ./widening { Match, Penalty, Widening }
+import ./widening { Match, Penalty, Progress, Row, Widening }
 
 pub type Query { ladders: List<Ladder>, wanted: Int }
+  claim @ladders.size > 0
 
 pub table BadQuery  | message: Str {
   no_condition      | "give at least one of --size, --style, --subject and --minutes"
@@ -23,7 +26,7 @@ pub fn Query.new(take conditions: List<Ladder>, wanted: Int) -> Query {
 }
 
 pub data Concession { field: Field, rung: Rung }
-pub data Found { design: Design, penalty: Penalty, concessions: List<Concession> }
+pub data Found { row: Row, design: Design, penalty: Penalty, concessions: List<Concession> }
 
 // One read of a rung's new index ranges, and how many designs were settled before it.
 pub data Read { field: Field, rung: Rung, settled_before: Size, entries: Size, pages: Int }
@@ -31,15 +34,65 @@ pub data Read { field: Field, rung: Rung, settled_before: Size, entries: Size, p
 pub data Answer { wanted: Int, found: List<Found>, reads: List<Read> }
 
 pub fn run(edit snapshot: Snapshot, query: Query) -> Answer {
+  (settled, reads) = widen(edit snapshot, query)
+  found = settled.map(it => describe(query.ladders, it, snapshot.design(it.row)))
+  Answer { wanted: query.wanted, found, reads }
+}
+
+// Returns the rows to show, and the reads that it took to settle them.
+fn widen(edit snapshot: Snapshot, query: Query) -> (List<Match>, List<Read>) {
+  claim every stored: Stored {
+    if succeeds and indexes_hold(stored) { are_the_cheapest(result.0, query, stored) }
+  }
+
   var widening = Widening.new(query.ladders.map(ladder => ladder.penalties()), query.wanted)
   var unread = query.ladders.map(_ => keys.Unread.new()), reads = List<Read>()
+  proof ladders.everything_has_every_design()
   while widening.advance() is some(step) {
+    invariant widening.wanted == query.wanted
+    invariant widening.ladders.size == query.ladders.size == unread.size
+    invariant every at, ladder in query.ladders {
+      is_in_step(ladder, widening.ladders[at], unread[at])
+    }
+
+    invariant every stored: Stored {
+      if indexes_hold(stored) {
+        every at, ladder in query.ladders { has_admitted(ladder, widening.ladders[at], stored) }
+      }
+    }
+
     field = query.ladders[step.ladder].field
     rung = query.ladders[step.ladder].rungs[step.rung]
     pages_before = snapshot.pages_read()
-    ranges = unread[step.ladder].take_range(rung.range())
-    rows = ranges.flat_map(range => snapshot.rows_in(field, range))
+    spec progress = widening.ladders[step.ladder]
+    spec unread_before = unread[step.ladder]
+    range = rung.range()
+    proof ladders.is_kept_in_its_range(rung, field)
+    rows = read_new_rows(edit snapshot, field, range, edit unread[step.ladder])
     widening.admit(step.ladder, rows)
+    proof stays_in_step(
+      query.ladders[step.ladder],
+      progress,
+      widening.ladders[step.ladder],
+      range,
+      unread_before,
+      unread[step.ladder],
+    )
+    prove every stored: Stored {
+      if indexes_hold(stored) {
+        has_admitted(query.ladders[step.ladder], widening.ladders[step.ladder], stored)
+      }
+    } by {
+      admits_one_more(
+        query.ladders[step.ladder],
+        progress,
+        widening.ladders[step.ladder],
+        range,
+        unread_before,
+        rows,
+        stored,
+      )
+    }
 
     pages = snapshot.pages_read() - pages_before
     reads.push(Read {
@@ -51,8 +104,47 @@ pub fn run(edit snapshot: Snapshot, query: Query) -> Answer {
     })
   }
 
-  found = widening.settled.map(it => describe(query.ladders, it, snapshot.design(it.row)))
-  Answer { wanted: query.wanted, found, reads }
+  prove every stored: Stored {
+    if indexes_hold(stored) { are_the_cheapest(widening.settled, query, stored) }
+  } by {
+    settled_are_the_cheapest(widening, query, stored)
+  }
+
+  (widening.settled, reads)
+}
+
+// Reads the parts of the range that are unread, and marks them as read.
+fn read_new_rows(
+  edit snapshot: Snapshot,
+  field: Field,
+  range: keys.Range,
+  edit unread: keys.Unread,
+) -> List<Row> {
+  claim every key: [u8] {
+    unread.has(key) == ((old unread).has(key) and not range.has(key))
+  }
+
+  claim every stored: Stored {
+    if succeeds and indexes_hold(stored) { are_new_rows(result, field, range, old unread, stored) }
+  }
+
+  parts = unread.take_range(range)
+  var rows = List<Row>()
+  for at, part in parts {
+    invariant every stored: Stored {
+      if indexes_hold(stored) {
+        every row: Row {
+          rows.has(row)
+            == (stored.get(row) is some(design)
+              and keys.times_covered(parts[..at], design.key(field)) > 0)
+        }
+      }
+    }
+
+    rows.append(snapshot.rows_in(field, part))
+  }
+
+  rows
 }
 
 // Works out the concessions from the design itself, which checks what the indexes said about it.
@@ -69,5 +161,5 @@ fn describe(conditions: [Ladder], settled: Match, take design: Design) -> Found 
     panic("a settled design's penalty is the sum of its concessions")
   }
 
-  Found { design, penalty: settled.penalty, concessions }
+  Found { row: settled.row, design, penalty: settled.penalty, concessions }
 }

@@ -19,7 +19,11 @@ pub data Match { row: Row, penalty: Penalty }
 pub data Step { ladder: Size, rung: Size, penalty: Penalty }
 
 // How far one ladder has been read, and the penalty of each row that it has admitted.
-type Progress { penalties: Penalties, rungs_read: Size = 0, admitted: Map<Row, Penalty> = Map() }
+pub type Progress {
+  pub readonly penalties: Penalties,
+  pub readonly rungs_read: Size = 0,
+  pub readonly admitted: Map<Row, Penalty> = Map(),
+}
   claim @rungs_read <= @penalties.size
   // No later rung can admit a row more cheaply.
   claim every _, penalty in @admitted {
@@ -27,8 +31,8 @@ type Progress { penalties: Penalties, rungs_read: Size = 0, admitted: Map<Row, P
   }
 
 pub type Widening {
-  wanted: Int,
-  ladders: List<Progress>,
+  pub readonly wanted: Int,
+  pub readonly ladders: List<Progress>,
   queue: Heap<Match> = Heap(),
   pub readonly settled: List<Match> = [],  // These are the answer, cheapest first.
 }

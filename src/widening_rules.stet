@@ -9,22 +9,24 @@ spec fn no_unread_is_cheaper(ladders: [Progress], penalty: Int) -> Bool {
   }
 }
 
-spec fn is_admitted(ladders: [Progress], row: Row) -> Bool {
+pub spec fn is_admitted(ladders: [Progress], row: Row) -> Bool {
   every ladder in ladders { ladder.admitted.has(row) }
 }
 
-spec fn sum_for(ladders: [Progress], row: Row) -> Int {
+pub spec fn sum_for(ladders: [Progress], row: Row) -> Int {
   ladders.sum(ladder => ladder.admitted.get(row) else 0)
 }
 
-spec fn is_priced(ladders: [Progress], found: Match) -> Bool {
+pub spec fn is_priced(ladders: [Progress], found: Match) -> Bool {
   is_admitted(ladders, found.row) and found.penalty == sum_for(ladders, found.row)
 }
 
-spec fn times_listed(matches: [Match], row: Row) -> Int { matches.count(found => found.row == row) }
+pub spec fn times_listed(matches: [Match], row: Row) -> Int {
+  matches.count(found => found.row == row)
+}
 
 // The next rung has given its penalty to those of its rows that had none, and to no others.
-spec fn has_read_one_more(before: Progress, after: Progress, rows: [Row]) -> Bool {
+pub spec fn has_read_one_more(before: Progress, after: Progress, rows: [Row]) -> Bool {
   after.penalties == before.penalties
     and after.rungs_read == before.rungs_read + 1
     and every row: Row {
@@ -36,13 +38,13 @@ spec fn has_read_one_more(before: Progress, after: Progress, rows: [Row]) -> Boo
     }
 }
 
-spec fn Widening.is_finished(self) -> Bool {
+pub spec fn Widening.is_finished(self) -> Bool {
   @settled.size >= @wanted
     or (@queue.is_empty() and every ladder in @ladders { not ladder.has_unread() })
 }
 
 // Whether the ladder might admit the row at this cost, whatever its unread rungs turn out to hold.
-spec fn Progress.might_admit(self, row: Row, cost: Int) -> Bool {
+pub spec fn Progress.might_admit(self, row: Row, cost: Int) -> Bool {
   if @admitted.get(row) is some(penalty) { return penalty <= cost }
   @has_unread() and @penalties[@rungs_read] <= cost
 }

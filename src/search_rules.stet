@@ -1,0 +1,186 @@
+// What a search's claims assume of the store, what they promise, and why that holds.
+part of search
+
+// The designs that a snapshot has, by their rows.
+type Stored = Map<Row, Design>
+
+// Each read of an index so far returned the rows of just those designs whose key is in its range.
+spec fn indexes_hold(stored: Stored) -> Bool {
+  has_keys(stored)
+    and every Snapshot.rows_in(_, field, range) returned rows {
+      every row: Row {
+        rows.has(row) == (stored.get(row) is some(design) and range.has(design.key(field)))
+      }
+    }
+}
+
+// Each design's keys fit in memory, as they did when it was saved.
+spec fn has_keys(stored: Stored) -> Bool {
+  every _, design in stored {
+    every field: Field { design.key(field) returns _ }
+  }
+}
+
+// The smallest penalty among the ladder's first `count` rungs that admit the design.
+spec fn cost_within(ladder: Ladder, count: Int, design: Design) -> Int? {
+  at = try ladder.first_admitting(design)
+  if at < count { ladder.rungs[at].penalty } else { none }
+}
+
+spec fn cost(ladder: Ladder, design: Design) -> Int {
+  cost_within(ladder, ladder.rungs.size, design) else 0
+}
+
+spec fn fits(query: Query, design: Design) -> Bool {
+  every ladder in query.ladders { ladder.first_admitting(design) is not none }
+}
+
+spec fn price(query: Query, design: Design) -> Int {
+  query.ladders.sum(ladder => cost(ladder, design))
+}
+
+spec fn are_the_cheapest(shown: [Match], query: Query, stored: Stored) -> Bool {
+  shown.size <= max(query.wanted, 0)
+    and (every it in shown {
+      stored.get(it.row) is some(design)
+        and fits(query, design)
+        and it.penalty == price(query, design)
+    })
+    and (every i in 0..shown.size {
+      every j in 0..i { shown[j].row != shown[i].row }
+    })
+    and (every i in 1..shown.size { shown[i - 1].penalty <= shown[i].penalty })
+    and every row, design in stored {
+      if fits(query, design) and every it in shown { it.row != row } {
+        shown.size >= query.wanted and every it in shown { it.penalty <= price(query, design) }
+      }
+    }
+}
+
+spec fn is_in_step(ladder: Ladder, progress: Progress, unread: keys.Unread) -> Bool {
+  progress.penalties == ladder.penalties() and every design: Design {
+    if design.key(ladder.field) returns key {
+      unread.has(key) == (cost_within(ladder, progress.rungs_read, design) is none)
+    }
+  }
+}
+
+spec fn has_admitted(ladder: Ladder, progress: Progress, stored: Stored) -> Bool {
+  every row: Row {
+    if stored.get(row) is some(design) {
+      progress.admitted.get(row) == cost_within(ladder, progress.rungs_read, design)
+    } else {
+      not progress.admitted.has(row)
+    }
+  }
+}
+
+spec fn are_new_rows(
+  rows: [Row],
+  field: Field,
+  range: keys.Range,
+  unread: keys.Unread,
+  stored: Stored,
+) -> Bool {
+  every row: Row {
+    rows.has(row)
+      == (stored.get(row) is some(design)
+        and range.has(design.key(field))
+        and unread.has(design.key(field)))
+  }
+}
+
+proof fn stays_in_step(
+  ladder: Ladder,
+  before: Progress,
+  after: Progress,
+  range: keys.Range,
+  unread: keys.Unread,
+  left: keys.Unread,
+) {
+  require is_in_step(ladder, before, unread), before.rungs_read < ladder.rungs.size
+  require after.penalties == before.penalties, after.rungs_read == before.rungs_read + 1
+  require ladder.rungs[before.rungs_read].is_kept_in(range, ladder.field)
+  require every key: [u8] { left.has(key) == (unread.has(key) and not range.has(key)) }
+  claim is_in_step(ladder, after, left)
+}
+
+proof fn admits_one_more(
+  ladder: Ladder,
+  before: Progress,
+  after: Progress,
+  range: keys.Range,
+  unread: keys.Unread,
+  rows: [Row],
+  stored: Stored,
+) {
+  require is_in_step(ladder, before, unread), before.rungs_read < ladder.rungs.size
+  require has_admitted(ladder, before, stored), widening.has_read_one_more(before, after, rows)
+  require ladder.rungs[before.rungs_read].is_kept_in(range, ladder.field)
+  require has_keys(stored), are_new_rows(rows, ladder.field, range, unread, stored)
+  claim has_admitted(ladder, after, stored)
+}
+
+proof fn settled_are_the_cheapest(search: Widening, query: Query, stored: Stored) {
+  require search.is_finished(),
+    search.wanted == query.wanted,
+    search.ladders.size == query.ladders.size
+  require every at, ladder in query.ladders {
+    search.ladders[at].penalties == ladder.penalties()
+      and has_admitted(ladder, search.ladders[at], stored)
+  }
+
+  claim are_the_cheapest(search.settled, query, stored)
+
+  prove every it in search.settled {
+    stored.get(it.row) is some(design)
+      and fits(query, design)
+      and it.penalty == price(query, design)
+  } by {
+    is_rightly_priced(search.ladders, query, stored, it)
+  }
+
+  prove every i in 0..search.settled.size {
+    every j in 0..i { search.settled[j].row != search.settled[i].row }
+  } by {
+    are_distinct(search.settled)
+  }
+
+  prove every row, design in stored {
+    if fits(query, design) and every it in search.settled { it.row != row } {
+      search.settled.size >= query.wanted
+        and every it in search.settled { it.penalty <= price(query, design) }
+    }
+  } by {
+    costs = query.ladders.map(ladder => cost(ladder, design))
+    prove every at, ladder in search.ladders { ladder.might_admit(row, costs[at]) }
+    widening.nothing_cheaper_is_left_out(search, row, costs)
+  }
+}
+
+proof fn are_distinct(shown: [Match]) {
+  require every row: Row { widening.times_listed(shown, row) <= 1 }
+  claim every i in 0..shown.size {
+    every j in 0..i { shown[j].row != shown[i].row }
+  }
+}
+
+proof fn is_rightly_priced(all: [Progress], query: Query, stored: Stored, shown: Match) {
+  require all.size == query.ladders.size, widening.is_priced(all, shown)
+  require every at, ladder in query.ladders { has_admitted(ladder, all[at], stored) }
+  claim stored.get(shown.row) is some(design)
+    and fits(query, design)
+    and shown.penalty == price(query, design)
+
+  prove has_admitted(query.ladders[0], all[0], stored)
+
+  if stored.get(shown.row) is some(design) {
+    prove every at, ladder in query.ladders {
+      all[at].admitted.get(shown.row) == cost(ladder, design)
+        and ladder.first_admitting(design) is not none
+    }
+
+    prove all.map(it => it.admitted.get(shown.row) else 0)
+      == query.ladders.map(ladder => cost(ladder, design))
+  }
+}

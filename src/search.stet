@@ -34,8 +34,64 @@ pub data Read { field: Field, rung: Rung, settled_before: Size, entries: Size, p
 pub data Answer { wanted: Int, found: List<Found>, reads: List<Read> }
 
 pub fn run(edit snapshot: Snapshot, query: Query) -> Answer {
+  claim if succeeds { result.wanted == query.wanted }
+  claim every stored: Stored {
+    if succeeds and snapshot_holds(stored) {
+      are_the_cheapest(matches(result.found), query, stored) and every it in result.found {
+        stored.get(it.row) == it.design
+          and it.concessions == concessions_for(query.ladders, it.design)
+      }
+    }
+  }
+
+  // The artist isn't offered a design that breaks a fixed condition.
+  claim if succeeds {
+    every it in result.found {
+      every ladder in query.ladders {
+        if ladder.rungs is [fixed] { fixed.admits(ladder.field, it.design) }
+      }
+    }
+  }
+
+  // If a design is just what was asked for, the answer isn't empty, and begins with a free one.
+  claim every stored: Stored {
+    if succeeds and snapshot_holds(stored) and query.wanted > 0 {
+      every _, design in stored {
+        if every ladder in query.ladders { ladder.rungs[0].admits(ladder.field, design) } {
+          result.found.first()?.penalty == 0
+        }
+      }
+    }
+  }
+
   (settled, reads) = widen(edit snapshot, query)
-  found = settled.map(it => describe(query.ladders, it, snapshot.design(it.row)))
+  var found = List<Found>()
+  for at, it in settled {
+    invariant matches(found) == settled[..at]
+    invariant every shown in found { is_described(shown, query.ladders) }
+    invariant every stored: Stored {
+      if designs_hold(stored) {
+        every shown in found {
+          if stored.has(shown.row) { stored.get(shown.row) == shown.design }
+        }
+      }
+    }
+
+    found.push(describe(query.ladders, it, snapshot.design(it.row)))
+  }
+
+  prove every stored: Stored {
+    if snapshot_holds(stored) and query.wanted > 0 {
+      every _, design in stored {
+        if every ladder in query.ladders { ladder.rungs[0].admits(ladder.field, design) } {
+          settled.first()?.penalty == 0
+        }
+      }
+    }
+  } by {
+    strict_match_comes_first(settled, query, stored)
+  }
+
   Answer { wanted: query.wanted, found, reads }
 }
 
@@ -149,8 +205,13 @@ fn read_new_rows(
 
 // Works out the concessions from the design itself, which checks what the indexes said about it.
 fn describe(conditions: [Ladder], settled: Match, take design: Design) -> Found {
+  claim result.row == settled.row and result.penalty == settled.penalty and result.design == design
+  claim is_described(result, conditions)
+
   var concessions = List<Concession>()
-  for ladder in conditions {
+  for done, ladder in conditions {
+    invariant concessions == concessions_for(conditions[..done], design)
+
     at = ladder.first_admitting(design) else panic("a settled design meets every condition")
     if at > 0 {
       concessions.push(Concession { field: ladder.field, rung: ladder.rungs[at] })

@@ -4,6 +4,14 @@ part of search
 // The designs that a snapshot has, by their rows.
 type Stored = Map<Row, Design>
 
+// All that the proofs assume of the store. src/store.tests tests that a snapshot keeps to it.
+spec fn snapshot_holds(stored: Stored) -> Bool { indexes_hold(stored) and designs_hold(stored) }
+
+// Each design that was fetched so far is the one that has that row.
+spec fn designs_hold(stored: Stored) -> Bool {
+  every Snapshot.design(_, row) returned design { not stored.has(row) or stored.get(row) == design }
+}
+
 // Each read of an index so far returned the rows of just those designs whose key is in its range.
 spec fn indexes_hold(stored: Stored) -> Bool {
   has_keys(stored)
@@ -55,6 +63,22 @@ spec fn are_the_cheapest(shown: [Match], query: Query, stored: Stored) -> Bool {
         shown.size >= query.wanted and every it in shown { it.penalty <= price(query, design) }
       }
     }
+}
+
+spec fn matches(found: [Found]) -> [Match] {
+  found.map(it => Match { row: it.row, penalty: it.penalty })
+}
+
+// The cheapest rung that admits the design, on each ladder whose strict rung doesn't.
+spec fn concessions_for(conditions: [Ladder], design: Design) -> [Concession] {
+  conditions.filter(ladder => not ladder.rungs[0].admits(ladder.field, design)).map(ladder => {
+    Concession { field: ladder.field, rung: ladder.rungs[ladder.first_admitting(design) else 0] }
+  })
+}
+
+spec fn is_described(found: Found, conditions: [Ladder]) -> Bool {
+  found.concessions == concessions_for(conditions, found.design)
+    and every ladder in conditions { ladder.first_admitting(found.design) is not none }
 }
 
 spec fn is_in_step(ladder: Ladder, progress: Progress, unread: keys.Unread) -> Bool {
@@ -182,5 +206,18 @@ proof fn is_rightly_priced(all: [Progress], query: Query, stored: Stored, shown:
 
     prove all.map(it => it.admitted.get(shown.row) else 0)
       == query.ladders.map(ladder => cost(ladder, design))
+  }
+}
+
+proof fn strict_match_comes_first(shown: [Match], query: Query, stored: Stored) {
+  require are_the_cheapest(shown, query, stored), query.wanted > 0
+  claim every _, design in stored {
+    if every ladder in query.ladders { ladder.rungs[0].admits(ladder.field, design) } {
+      shown.first()?.penalty == 0
+    }
+  } by {
+    prove every ladder in query.ladders { cost(ladder, design) == 0 }
+    prove fits(query, design) and price(query, design) == 0
+    prove every i in 0..shown.size { shown[0].penalty <= shown[i].penalty }
   }
 }

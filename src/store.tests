@@ -126,3 +126,66 @@ test "verifying counts the designs in every segment, and finds a wrong index in 
   expect forged.verify() fails trees.Damaged(damage)
     and damage == trees.damaged(file, "the name index doesn't match the designs")
 }
+
+table Word | text: Str {
+  a        | "a"
+  a_b      | "a/b"
+  a0       | "a0"
+  tiger    | "虎"
+}
+
+type Few = Int where 1 <= it <= 4
+data Drawn { name: Name, size: Few, style: Word, subject: Word, minutes: Few, is_removed: Bool }
+
+// A search cuts its ranges at the ends of any two rungs.
+fn range_ends(field: Field) -> List<List<u8>> {
+  ranges = match field {
+    :size | :minutes => List.filled_by(4, n => keys.numbers_between(n + 1, n + 1))
+    :style | :subject => Word.all.map(word => keys.paths_under(word.text))
+  }
+
+  (ranges + [keys.everything()]).flat_map(range => [range.low, range.high])
+}
+
+// This is `snapshot_holds` in search_rules.stet, which the proofs of a search assume.
+test "each index has the rows of just the designs whose keys are in a range" (
+  changes: List<List<Drawn>>,
+  field: Field,
+) {
+  create("book")
+  var model = Map<Text, Design>()
+  for edits in changes {
+    change(
+      "book",
+      (edit pending) => for it in edits {
+        name = it.name.name
+        if it.is_removed {
+          _ = pending.remove(name)
+          _ = model.swap_remove(name)
+        } else {
+          model[name] = Design {
+            name,
+            size: it.size,
+            style: it.style.text,
+            subject: it.subject.text,
+            minutes: it.minutes,
+          }
+
+          pending.put(model[name])
+        }
+      },
+    )
+  }
+
+  var snapshot = open("book")
+  by_row =
+    snapshot.rows_in(:size, keys.everything()).sorted().map(row => (row, snapshot.design(row)))
+  expect by_row.size == model.size and Map.of(by_row, ((_, it)) => (it.name, it)) == model
+  for low in range_ends(field) {
+    for high in range_ends(field) {
+      range = keys.Range { low, high }
+      expect snapshot.rows_in(field, range).sorted()
+        == by_row.filter(((_, it)) => range.has(it.key(field))).map(((row, _)) => row)
+    }
+  }
+}

@@ -9,7 +9,7 @@ import ./store { Snapshot }
 import ./widening { Match, Penalty, Progress, Row, Widening }
 
 pub type Query { ladders: List<Ladder>, wanted: Int }
-  claim @ladders.size > 0
+  claim @ladders.size > 0 and has_each_field_once(@ladders)
 
 pub table BadQuery  | message: Str {
   no_condition      | "give at least one of --size, --style, --subject and --minutes"
@@ -17,12 +17,20 @@ pub table BadQuery  | message: Str {
 }
 
 pub fn Query.new(take conditions: List<Ladder>, wanted: Int) -> Query {
+  require has_each_field_once(conditions)
+
   if conditions.is_empty() { fail BadQuery.no_condition }
 
   dearest = conditions.sum(ladder => i128(ladder.rungs[ladder.rungs.size - 1].penalty))
   if dearest > Int.max_value() { fail BadQuery.penalty_too_large }
 
   Query { ladders: conditions, wanted }
+}
+
+fn has_each_field_once(conditions: [Ladder]) -> Bool {
+  every i in 0..conditions.size {
+    every j in 0..i { conditions[j].field != conditions[i].field }
+  }
 }
 
 pub data Concession { field: Field, rung: Rung }
@@ -64,6 +72,11 @@ pub fn run(edit snapshot: Snapshot, query: Query) -> Answer {
     }
   }
 
+  // The claims of `widen` cover every index read that a search makes.
+  claim widen.calls.size <= 1
+  claim never uses Snapshot.rows_in except [read_new_rows]
+  claim never uses read_new_rows except [widen]
+
   (settled, reads) = widen(edit snapshot, query)
   var found = List<Found>()
   for at, it in settled {
@@ -97,6 +110,20 @@ pub fn run(edit snapshot: Snapshot, query: Query) -> Answer {
 
 // Returns the rows to show, and the reads that it took to settle them.
 fn widen(edit snapshot: Snapshot, query: Query) -> (List<Match>, List<Read>) {
+  // No key of an index is asked for twice.
+  claim before Snapshot.rows_in(_, field, range) {
+    every key: [u8] { not (range.has(key) and was_read(field, key)) }
+  }
+
+  // The only rung that's read is the one that the widening has just asked for.
+  claim before read_new_rows(_, field, range, _) {
+    last Widening.advance returned some(step)
+      and step.ladder < query.ladders.size
+      and field == query.ladders[step.ladder].field
+      and step.rung < query.ladders[step.ladder].rungs.size
+      and range == query.ladders[step.ladder].rungs[step.rung].range()
+  }
+
   claim every stored: Stored {
     if succeeds and indexes_hold(stored) { are_the_cheapest(result.0, query, stored) }
   }
@@ -115,6 +142,10 @@ fn widen(edit snapshot: Snapshot, query: Query) -> (List<Match>, List<Read>) {
       if indexes_hold(stored) {
         every at, ladder in query.ladders { has_admitted(ladder, widening.ladders[at], stored) }
       }
+    }
+
+    invariant every at, ladder in query.ladders {
+      every key: [u8] { not (unread[at].has(key) and was_read(ladder.field, key)) }
     }
 
     field = query.ladders[step.ladder].field
@@ -176,6 +207,20 @@ fn read_new_rows(
   range: keys.Range,
   edit unread: keys.Unread,
 ) -> List<Row> {
+  claim every Snapshot.rows_in(_, read_field, part) returned _ {
+    read_field == field and every key: [u8] {
+      if part.has(key) { range.has(key) }
+    }
+  }
+
+  claim before Snapshot.rows_in(_, read_field, part) {
+    read_field == field and every key: [u8] {
+      if part.has(key) {
+        (old unread).has(key) and range.has(key) and not was_read(field, key)
+      }
+    }
+  }
+
   claim every key: [u8] {
     unread.has(key) == ((old unread).has(key) and not range.has(key))
   }
@@ -187,6 +232,10 @@ fn read_new_rows(
   parts = unread.take_range(range)
   var rows = List<Row>()
   for at, part in parts {
+    invariant every key: [u8] {
+      if was_read(field, key) { keys.times_covered(parts[..at], key) > 0 }
+    }
+
     invariant every stored: Stored {
       if indexes_hold(stored) {
         every row: Row {

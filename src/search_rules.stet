@@ -29,6 +29,10 @@ spec fn has_keys(stored: Stored) -> Bool {
   }
 }
 
+spec fn was_read(field: Field, key: [u8]) -> Bool {
+  any Snapshot.rows_in(_, read_field, range) returned _ { read_field == field and range.has(key) }
+}
+
 // The smallest penalty among the ladder's first `count` rungs that admit the design.
 spec fn cost_within(ladder: Ladder, count: Int, design: Design) -> Int? {
   at = try ladder.first_admitting(design)

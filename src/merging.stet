@@ -13,6 +13,12 @@ pub fn segments_to_keep(segments: [Fill], added: Size) -> Size {
       and segments[at].removed <= segments[at].live
   }
 
+  // No segment is rewritten without cause: the oldest one that is, is too small or mostly removed.
+  claim if segments.get(result) is some(oldest) {
+    oldest.live <= segments[result + 1..].sum(newer => newer.live) + added
+      or oldest.removed > oldest.live
+  }
+
   var kept = segments.size, later: Int = added
   for at, segment in reverse segments {
     if segment.live <= later or segment.removed > segment.live { kept = at }

@@ -95,6 +95,27 @@ pub type Change { stored: Snapshot, added: Map<List<u8>, Design> = Map() }
 
 // Saves all that `make_edits` does, or none of it if that fails. Other changes wait meanwhile.
 pub fn change<E>(path: Path, make_edits: fn(edit Change) fails E) {
+  // Success means that the manifest was saved, and every save is synced.
+  claim if succeeds {
+    last io.Folder.save(_, name, _, _, _) returned _ and name == manifest_name
+  }
+
+  claim before io.Folder.save(_, _, _, _, durable) { durable }
+
+  // A manifest is only saved once its new segment is, and only then are other files removed.
+  claim before io.Folder.save(_, name, contents, _, _) {
+    if name == manifest_name {
+      last save_segment returned after and contents == after.encode()
+    }
+  }
+
+  claim before io.Folder.remove(_, name, _) {
+    (last io.Folder.save(_, saved, _, _, _) returned _ and saved == manifest_name)
+      and last save_segment returned after
+      and is_segment_name(name)
+      and not lists(after, name)
+  }
+
   folder = io.Folder.open_to_edit(path)
   _lock = folder.lock()
   before = read_manifest(folder)
@@ -148,6 +169,13 @@ fn Change.remove_stored(edit self, name_key: [u8]) -> Bool {
 // Saves the new designs, and those of the segments that merge with them, as one segment. Returns
 // the manifest that commits the change.
 fn save_segment(folder: io.Folder, take edits: Change, number: Size) -> Manifest {
+  claim if succeeds {
+    every summary in result.segments {
+      (any segment in (old edits).stored.segments { segment.summary.number == summary.number })
+        or any io.Folder.save(_, name, _, _, _) returned _ { name == segment_name(summary.number) }
+    }
+  }
+
   var summaries = edits.stored.segments.map(segment => segment.summary)
   kept = merging.segments_to_keep(summaries.map(summary => summary.fill()), edits.added.size)
   summaries.truncate(kept)
@@ -161,6 +189,10 @@ fn save_segment(folder: io.Folder, take edits: Change, number: Size) -> Manifest
   folder.save(segment_name(number), contents)
   summaries.push(segments.Summary { number, rows: all.size, roots })
   Manifest { next_number: number + 1, segments: summaries }
+}
+
+spec fn lists(manifest: Manifest, name: Str) -> Bool {
+  any summary in manifest.segments { segment_name(summary.number) == name }
 }
 
 // Removes the segments that were merged away, now or just before an earlier crash.

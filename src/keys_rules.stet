@@ -4,9 +4,6 @@ part of keys
 pub proof fn has_just_its_numbers(least: Int, most: Int, number: Int) {
   require 0 <= least <= most, number >= 0
   claim numbers_between(least, most).has(of_number(number)) == (least <= number <= most)
-
-  big_endian_order(of_number(number), numbers_between(least, most).low)
-  big_endian_order(of_number(number), numbers_between(least, most).high)
 }
 
 // Whether the path is the ancestor itself, or goes on from it after a slash.
@@ -26,26 +23,15 @@ proof fn between_slash_and_zero(stem: [u8], key: [u8]) {
 
   if stem.size > 0 and key.size > 0 and stem[0] == key[0] {
     between_slash_and_zero(stem[1..], key[1..])
-    less_past(key, stem + ['/'], 1)
-    less_past(key, stem + ['0'], 1)
-  } else {
-    less_past(key, stem + ['/'], 0)
-    less_past(key, stem + ['0'], 0)
   }
 }
 
 pub proof fn everything_has_each_number(number: Int) {
   require number >= 0
   claim everything().has(of_number(number))
-
-  less_past(of_number(number), [0xff], 0)
 }
 
-pub proof fn everything_has_each_path(path: Str) {
-  claim everything().has(of_path(path))
-
-  less_past(of_path(path), [0xff], 0)
-}
+pub proof fn everything_has_each_path(path: Str) { claim everything().has(of_path(path)) }
 
 // A lookup by name or by row can't find a neighbor.
 pub proof fn only_has_its_key(key: [u8], other: [u8]) {
@@ -59,10 +45,5 @@ proof fn nothing_comes_between(key: [u8], other: [u8]) {
 
   if key.size > 0 and other.size > 0 and key[0] == other[0] {
     nothing_comes_between(key[1..], other[1..])
-    less_past(other, key, 1)
-    less_past(other, key + [0], 1)
-  } else {
-    less_past(other, key, 0)
-    less_past(other, key + [0], 0)
   }
 }

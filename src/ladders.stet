@@ -1,6 +1,8 @@
 // Reads the conditions of a query. Each is a ladder of rungs with commas between them, such as
 // "8..10,6..12@1,any@5". The first rung is what the artist wants, and each later one admits more at
 // the penalty after its @. A condition with only one rung is fixed.
+part ladders_rules
+
 import unicode
 import ./designs { Design, Field }
 import ./keys
@@ -12,23 +14,6 @@ pub data Rung { label: Text, values: Values, penalty: Penalty }
 
 pub type Ladder { pub readonly field: Field, pub readonly rungs: List<Rung> }
   claim @rungs.size > 0 and can_be_ladder(@field, @rungs)
-
-// The first rung is free, none is cheaper than an earlier one, and each suits the field.
-pub spec fn can_be_ladder(field: Field, rungs: [Rung]) -> Bool {
-  (rungs.is_empty() or rungs[0].penalty == 0)
-    and (every i in 0..rungs.size {
-      every j in 0..i { rungs[j].penalty <= rungs[i].penalty }
-    })
-    and every rung in rungs { rung.suits(field) }
-}
-
-pub spec fn Rung.suits(self, field: Field) -> Bool {
-  match @values {
-    :anything => true
-    :numbers(_) => field is :size | :minutes
-    :category(_) => field is :style | :subject
-  }
-}
 
 pub data BadLadder { field: Field, rung: Text, reason: Text }
 
@@ -47,9 +32,6 @@ pub fn parse(field: Field, text: Str) -> Ladder {
 
   var rungs = List<Rung>()
   for typed in text.split(',') {
-    invariant can_be_ladder(field, rungs)
-    invariant rungs.size + _rest.remaining().size > 0
-
     rung = parse_rung(field, typed, rungs) catch e {
       reason = match e {
         Mistake(mistake) => mistake.message
@@ -163,52 +145,6 @@ pub fn Rung.range(self) -> keys.Range {
   }
 }
 
-pub proof fn range_has_just_what_is_admitted(rung: Rung, field: Field, design: Design) {
-  require rung.suits(field)
-  claim rung.range().has(design.key(field)) == rung.admits(field, design)
-
-  match rung.values {
-    :anything => everything_has_each_design(field, design)
-    :numbers(span) => {
-      keys.has_just_its_numbers(span.least, span.most, design.size)
-      keys.has_just_its_numbers(span.least, span.most, design.minutes)
-    }
-    :category(ancestor) => {
-      keys.has_just_its_paths(ancestor, design.style)
-      keys.has_just_its_paths(ancestor, design.subject)
-    }
-  }
-}
-
-// Whether the range has the keys of just those designs that the rung admits.
-pub spec fn Rung.is_kept_in(self, range: keys.Range, field: Field) -> Bool {
-  every design: Design {
-    if design.key(field) returns key { range.has(key) == @admits(field, design) }
-  }
-}
-
-pub proof fn is_kept_in_its_range(rung: Rung, field: Field) {
-  require rung.suits(field)
-  claim rung.is_kept_in(rung.range(), field)
-
-  prove every design: Design {
-    if rung.range() returns range and design.key(field) returns key {
-      range.has(key) == rung.admits(field, design)
-    }
-  } by {
-    range_has_just_what_is_admitted(rung, field, design)
-  }
-}
-
-pub proof fn everything_has_each_design(field: Field, design: Design) {
-  claim keys.everything().has(design.key(field))
-
-  keys.everything_has_each_number(design.size)
-  keys.everything_has_each_number(design.minutes)
-  keys.everything_has_each_path(design.style)
-  keys.everything_has_each_path(design.subject)
-}
-
 // Returns the position of the first rung that admits the design, which is also the cheapest.
 pub fn Ladder.first_admitting(self, design: Design) -> Size? {
   claim (result is none) == every rung in @rungs { not rung.admits(@field, design) }
@@ -219,12 +155,4 @@ pub fn Ladder.first_admitting(self, design: Design) -> Size? {
   }
 
   @rungs.find_where(rung => rung.admits(@field, design))
-}
-
-pub proof fn everything_has_every_design() {
-  claim every field: Field, design: Design {
-    if design.key(field) returns key { keys.everything().has(key) }
-  } by {
-    everything_has_each_design(field, design)
-  }
 }

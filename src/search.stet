@@ -52,7 +52,8 @@ pub fn run(edit snapshot: Snapshot, query: Query) -> Answer {
     }
   }
 
-  // The artist isn't offered a design that breaks a fixed condition.
+  // The artist isn't offered a design that breaks a fixed condition, even if an index is wrong.
+  // That rests on the check in `describe`.
   claim if succeeds {
     every it in result.found {
       every ladder in query.ladders {
@@ -258,9 +259,7 @@ fn describe(conditions: [Ladder], settled: Match, take design: Design) -> Found 
   claim is_described(result, conditions)
 
   var concessions = List<Concession>()
-  for done, ladder in conditions {
-    invariant concessions == concessions_for(conditions[..done], design)
-
+  for ladder in conditions {
     at = ladder.first_admitting(design) else panic("a settled design meets every condition")
     if at > 0 {
       concessions.push(Concession { field: ladder.field, rung: ladder.rungs[at] })

@@ -29,6 +29,7 @@ spec fn has_keys(stored: Stored) -> Bool {
   }
 }
 
+// Whether an earlier read of the field's index asked for the key.
 spec fn was_read(field: Field, key: [u8]) -> Bool {
   any Snapshot.rows_in(_, read_field, range) returned _ { read_field == field and range.has(key) }
 }
@@ -47,10 +48,13 @@ spec fn fits(query: Query, design: Design) -> Bool {
   every ladder in query.ladders { ladder.first_admitting(design) is not none }
 }
 
+// The smallest penalty of a design that fits: the sum of the cheapest rungs that admit it.
 spec fn price(query: Query, design: Design) -> Int {
   query.ladders.sum(ladder => cost(ladder, design))
 }
 
+// Each design that's shown is stored, fits and has its smallest penalty. It's shown once, and the
+// cheapest come first. One that fits is only left out of a full answer in which none costs more.
 spec fn are_the_cheapest(shown: [Match], query: Query, stored: Stored) -> Bool {
   shown.size <= max(query.wanted, 0)
     and (every it in shown {
@@ -85,6 +89,7 @@ spec fn is_described(found: Found, conditions: [Ladder]) -> Bool {
     and every ladder in conditions { ladder.first_admitting(found.design) is not none }
 }
 
+// A design's key is unread just if none of the rungs that were read admits it.
 spec fn is_in_step(ladder: Ladder, progress: Progress, unread: keys.Unread) -> Bool {
   progress.penalties == ladder.penalties() and every design: Design {
     if design.key(ladder.field) returns key {
@@ -93,6 +98,7 @@ spec fn is_in_step(ladder: Ladder, progress: Progress, unread: keys.Unread) -> B
   }
 }
 
+// The widening knows just the stored designs that those rungs admit, each at its smallest penalty.
 spec fn has_admitted(ladder: Ladder, progress: Progress, stored: Stored) -> Bool {
   every row: Row {
     if stored.get(row) is some(design) {
@@ -200,16 +206,11 @@ proof fn is_rightly_priced(all: [Progress], query: Query, stored: Stored, shown:
     and fits(query, design)
     and shown.penalty == price(query, design)
 
-  prove has_admitted(query.ladders[0], all[0], stored)
-
   if stored.get(shown.row) is some(design) {
     prove every at, ladder in query.ladders {
       all[at].admitted.get(shown.row) == cost(ladder, design)
         and ladder.first_admitting(design) is not none
     }
-
-    prove all.map(it => it.admitted.get(shown.row) else 0)
-      == query.ladders.map(ladder => cost(ladder, design))
   }
 }
 
@@ -221,7 +222,5 @@ proof fn strict_match_comes_first(shown: [Match], query: Query, stored: Stored) 
     }
   } by {
     prove every ladder in query.ladders { cost(ladder, design) == 0 }
-    prove fits(query, design) and price(query, design) == 0
-    prove every i in 0..shown.size { shown[0].penalty <= shown[i].penalty }
   }
 }

@@ -1,0 +1,69 @@
+// The terms that a ladder's claims use, and why reading a rung's range finds what the rung admits.
+part of ladders
+
+// The first rung is free, none is cheaper than an earlier one, and each suits the field.
+pub spec fn can_be_ladder(field: Field, rungs: [Rung]) -> Bool {
+  (rungs.is_empty() or rungs[0].penalty == 0)
+    and (every i in 0..rungs.size {
+      every j in 0..i { rungs[j].penalty <= rungs[i].penalty }
+    })
+    and every rung in rungs { rung.suits(field) }
+}
+
+pub spec fn Rung.suits(self, field: Field) -> Bool {
+  match @values {
+    :anything => true
+    :numbers(_) => field is :size | :minutes
+    :category(_) => field is :style | :subject
+  }
+}
+
+// Whether the range has the keys of just those designs that the rung admits.
+pub spec fn Rung.is_kept_in(self, range: keys.Range, field: Field) -> Bool {
+  every design: Design {
+    if design.key(field) returns key { range.has(key) == @admits(field, design) }
+  }
+}
+
+pub proof fn is_kept_in_its_range(rung: Rung, field: Field) {
+  require rung.suits(field)
+  claim rung.is_kept_in(rung.range(), field)
+
+  prove every design: Design {
+    if rung.range() returns range and design.key(field) returns key {
+      range.has(key) == rung.admits(field, design)
+    }
+  } by {
+    range_has_just_what_is_admitted(rung, field, design)
+  }
+}
+
+proof fn range_has_just_what_is_admitted(rung: Rung, field: Field, design: Design) {
+  require rung.suits(field)
+  claim rung.range().has(design.key(field)) == rung.admits(field, design)
+
+  // Each kind of rung has its lemma in keys_rules.stet.
+  match rung.values {
+    :anything => everything_has_each_design(field, design)
+    :numbers(span) => {
+      keys.has_just_its_numbers(span.least, span.most, design.size)
+      keys.has_just_its_numbers(span.least, span.most, design.minutes)
+    }
+    :category(ancestor) => {
+      keys.has_just_its_paths(ancestor, design.style)
+      keys.has_just_its_paths(ancestor, design.subject)
+    }
+  }
+}
+
+pub proof fn everything_has_every_design() {
+  claim every field: Field, design: Design {
+    if design.key(field) returns key { keys.everything().has(key) }
+  } by {
+    everything_has_each_design(field, design)
+  }
+}
+
+proof fn everything_has_each_design(field: Field, design: Design) {
+  claim keys.everything().has(design.key(field))
+}

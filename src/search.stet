@@ -18,6 +18,7 @@ pub table BadQuery  | message: Str {
 
 pub fn Query.new(take conditions: List<Ladder>, wanted: Int) -> Query {
   require has_each_field_once(conditions)
+  claim if succeeds { result.ladders == old conditions and result.wanted == wanted }
 
   if conditions.is_empty() { fail BadQuery.no_condition }
 
@@ -42,6 +43,7 @@ pub data Read { field: Field, rung: Rung, settled_before: Size, entries: Size, p
 pub data Answer { wanted: Int, found: List<Found>, reads: List<Read> }
 
 pub fn run(edit snapshot: Snapshot, query: Query) -> Answer {
+  claim if fails { Snapshot.rows_in failed _ or Snapshot.design failed _ }
   claim if succeeds { result.wanted == query.wanted }
   claim every stored: Stored {
     if succeeds and snapshot_holds(stored) {

@@ -68,23 +68,43 @@ builds its segment in memory.
 
 ## What's proved, and what's tested
 
-Proved, given the rows that the indexes return for each rung:
-- A design is only shown if every ladder admitted it, so a fixed condition is never loosened.
-- It's shown once, with its smallest penalty, and the cheapest come first.
-- No design that's left out is cheaper than one that's shown, whatever the unread rungs hold. The
-  answer is only short if nothing else fits, and is never longer than was asked for.
+**Proved of a search,** from its parsed ladders to the designs that it returns (`search.run`):
+- Each design that's shown is in the store, and every ladder admits it, so a fixed condition is
+  never loosened.
+- It's shown once, with its smallest penalty and the rungs that it concedes, cheapest first.
+- No design that's left out is cheaper than one that's shown. The answer is only short if nothing
+  else fits, and is never longer than was asked for.
+- A rung's range of keys has just the sizes, times or categories that the rung names.
+- No key of an index is asked for twice, by one rung or by two.
 - Rungs are read cheapest first, and only while too few designs are known that cost no more.
+- It only returns an error if a read of the store does.
 
-It's also proved that the ranges worked out for a rung cover just those of its keys that no earlier
-rung did, and that each segment which a merge leaves alone has more designs than all the later ones.
+The first three assume that an index returns the rows of just the designs whose keys are in the
+range that it's asked for, and that a row leads to its design (`snapshot_holds` in
+src/search_rules.stet). That's only tested. So is that a search comes to an end, and doesn't panic.
 
-Checked on every search: each design that's shown is tested against the ladders again, and its
-concessions have to add up to its penalty. Every page is checked against its checksum as it's read.
+**Proved of a change** (`store.change`):
+- It saves its new segment before the manifest that lists it, asks for both to be synced, and only
+  succeeds once the manifest is saved.
+- It removes no file before then, and only segment files that the new manifest doesn't list.
+- Each segment that a merge leaves alone has more designs than all the later ones, and isn't mostly
+  removed. The oldest one that it rewrites breaks one of those rules.
 
-Only tested:
-- Reading ladders and CSV, the keys and indexes that turn a rung into rows, and the printed table.
-  Whole searches are compared with trying every combination on generated stores, and with a scan of
-  a million designs.
-- Crash safety, with a kill, a power cut or a disk error at each file operation of a change, and
-  pairs of commands that run at the same time.
-- That a change to any one byte of a store is reported, and gives no wrong answer.
+These are about the order of its calls and the choice of a merge. What the files hold, and what a
+crash leaves of them, is only tested.
+
+**Checked as it runs:** each design that's shown is tested against the ladders again, without its
+keys, and its concessions have to add up to its penalty. Every page is checked against its checksum
+as it's read.
+
+**Only tested:**
+- That the command line, a ladder's text and CSV are read as they're meant, and the printed table.
+- The B-trees and segments, which are compared with plain lists.
+- Whole searches, against trying every combination on generated stores of up to hundreds of designs,
+  with replaced and removed ones and every kind of rung, and against a scan of a million designs.
+- Crash safety, with a kill, a power cut or a disk error at each file operation of an `init` or a
+  change, including merges that leave an older segment alone. The next change clears up any files
+  that are left over. Also pairs of commands that run at the same time.
+- That `check` reports a changed byte or a cut anywhere in a store of three segments, and that
+  searches and exports then report it too or are still right. Also that it finds an index, in any
+  segment, whose checksums are right but which doesn't match the designs.

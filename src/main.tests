@@ -44,6 +44,20 @@ test "a design is only overwritten on request" with scenarios {
   })
 }
 
+test "a style or a subject keeps its spelling, and is found in any case" with scenarios {
+  dragon = "book add Dragon --size 5 --style Schwarz-Weiß --subject μύθος/δράκος --minutes 45"
+  with_store([dragon], () => {
+    expect run_command("book export").stdout == "{header}Dragon,5,schwarz-weiß,μύθος/δράκος,45\n"
+    expect run_command(
+      "book search -n 1 --style SCHWARZ-WEISS --subject ΜΎΘΟΣ/ΓΡΎΠΑΣ,parent@1"
+    ).stdout == """
+      penalty  name    size  style         subject       minutes  conceded
+            1  Dragon     5  schwarz-weiß  μύθος/δράκος       45  subject to μύθος (+1)
+
+      """
+  })
+}
+
 test "a wrong command line or folder is reported" with scenarios {
   with_store([], () => {
     expect run_command(add_koi.replace("japanese", "a,b"))

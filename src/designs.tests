@@ -19,3 +19,36 @@ test "a category that a ladder couldn't name is refused" {
 }
 
 test "names are compared without their case" { expect name_key("Été") == name_key("éTÉ") }
+
+// Every letter in Unicode that has a case, at the end of a word and in the middle of one.
+fn words_with_each_letter() -> List<Text> {
+  var words = List<Text>()
+  for code in 0..=0x10ffff {
+    if Char.of(u32(code)) is some(c)
+        and (unicode.is_lower(c) or unicode.upper_char(c) != unicode.lower_char(c)) {
+      words.extend(["x{c}", "x{c}x"])
+    }
+  }
+
+  words
+}
+
+test "saving a category changes nothing but its capitals, in any alphabet" {
+  for word in words_with_each_letter() {
+    if word.char_list().all(c => unicode.lower_char(c) == c) {
+      expect unicode.nfd(parse_category(word)) == unicode.nfd(word)
+    }
+  }
+}
+
+// Stores hold these keys in their indexes, so they mustn't change.
+test "a category has one key, in whatever case it's typed" {
+  for word in words_with_each_letter() {
+    folded = unicode.name_key(word)
+    for typed in [word, folded, unicode.lower(word)] {
+      design = Design { ..koi(), style: "{typed} / {typed}", subject: typed }.normalized()
+      expect design.key(:style) == keys.of_path("{folded}/{folded}")
+      expect design.key(:subject) == keys.of_path(folded)
+    }
+  }
+}

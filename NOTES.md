@@ -29,6 +29,8 @@
 - Styles and subjects are saved in lower case, with no spaces around their parts. They can't have a
   comma, an @ or a blank part, or begin with the part `any` or `parent`, as a ladder couldn't name
   them. Neither they nor names can have control characters.
+- Case is ignored by Unicode's rules, so `weiß`, `WEISS` and `weiss` match each other, in a name or
+  in a search. Each keeps its own spelling, and changing a saved one takes `--replace`.
 - Saving a design exactly as it's already stored succeeds, so an `add` or an `import` can be run
   again after a crash. The design then counts as the most recently saved.
 - An import finds its columns by name and ignores others. It's refused if it has a name twice.

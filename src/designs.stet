@@ -31,7 +31,7 @@ pub fn Design.normalized(self) -> Design {
 
 // Returns the category in lower case, with no spaces around its parts.
 pub fn parse_category(typed: Str) -> Text {
-  parts = typed.split('/').map(part => unicode.name_key(part))
+  parts = typed.split('/').map(part => unicode.nfc(unicode.lower(unicode.trim(part))))
   if parts.any(part => part.is_empty()) { fail Problem.blank_part }
   if parts.any(part => has_control_character(part)) { fail Problem.control_character }
   if parts.any(part => part.has(',') or part.has('@')) { fail Problem.ladder_mark }
@@ -46,11 +46,14 @@ fn has_control_character(text: Str) -> Bool {
 // Names that differ only in case belong to the same design.
 pub fn name_key(name: Str) -> List<u8> { unicode.name_key(name).into_bytes() }
 
+// The form in which categories are compared. It isn't for showing: "weiß" becomes "weiss".
+pub fn folded(category: Str) -> Text { unicode.name_key(category) }
+
 pub fn Design.key(self, field: Field) -> List<u8> {
   match field {
     :size => keys.of_number(@size)
-    :style => keys.of_path(@style)
-    :subject => keys.of_path(@subject)
+    :style => keys.of_path(folded(@style))
+    :subject => keys.of_path(folded(@subject))
     :minutes => keys.of_number(@minutes)
   }
 }

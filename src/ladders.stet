@@ -4,12 +4,12 @@
 part ladders_rules
 
 import unicode
-import ./designs { Design, Field }
+import ./designs { Design, Field, folded }
 import ./keys
 import ./widening { Penalties, Penalty }
 
 pub data Span { least: Int, most: Int } where 0 <= least <= most  // Both ends are included.
-pub type Values = anything | numbers(Span) | category(Text)
+pub type Values = anything | numbers(Span) | category(Text)       // A category is folded.
 pub data Rung { label: Text, values: Values, penalty: Penalty }
 
 pub type Ladder { pub readonly field: Field, pub readonly rungs: List<Rung> }
@@ -105,7 +105,7 @@ fn whole_number(text: Str) -> Int? { text.trim().parse_digits(10) }
 fn any_rung(penalty: Penalty) -> Rung { Rung { label: "any", values: :anything, penalty } }
 
 fn category_rung(category: Str, penalty: Penalty) -> Rung {
-  Rung { label: category, values: :category(category), penalty }
+  Rung { label: category, values: :category(folded(category)), penalty }
 }
 
 // The parent of a top category, such as "animal", is everything.
@@ -119,13 +119,24 @@ fn parent_rung(earlier: [Rung], penalty: Penalty) -> Rung {
 pub fn Ladder.penalties(self) -> Penalties { @rungs.map(rung => rung.penalty) }
 
 // What a rung means. This looks at the design itself, and at no key.
-pub fn Rung.admits(self, field: Field, design: Design) -> Bool {
-  match (@values, field) {
+pub fn Rung.admits(self, field: Field, design: Design) -> Bool { @has(value_in(field, design)) }
+
+type Value = number(Int) | category(Text)
+
+fn value_in(field: Field, design: Design) -> Value {
+  match field {
+    :size => :number(design.size)
+    :style => :category(folded(design.style))
+    :subject => :category(folded(design.subject))
+    :minutes => :number(design.minutes)
+  }
+}
+
+fn Rung.has(self, value: Value) -> Bool {
+  match (@values, value) {
     (:anything, _) => true
-    (:numbers(span), :size) => span.least <= design.size <= span.most
-    (:numbers(span), :minutes) => span.least <= design.minutes <= span.most
-    (:category(ancestor), :style) => is_within(design.style, ancestor)
-    (:category(ancestor), :subject) => is_within(design.subject, ancestor)
+    (:numbers(span), :number(number)) => span.least <= number <= span.most
+    (:category(ancestor), :category(category)) => is_within(category, ancestor)
     else => false
   }
 }
@@ -154,5 +165,6 @@ pub fn Ladder.first_admitting(self, design: Design) -> Size? {
     }
   }
 
-  @rungs.find_where(rung => rung.admits(@field, design))
+  value = value_in(@field, design)
+  @rungs.find_where(rung => rung.has(value))
 }

@@ -50,8 +50,8 @@ proof fn range_has_just_what_is_admitted(rung: Rung, field: Field, design: Desig
       keys.has_just_its_numbers(span.least, span.most, design.minutes)
     }
     :category(ancestor) => {
-      keys.has_just_its_paths(ancestor, design.style)
-      keys.has_just_its_paths(ancestor, design.subject)
+      keys.has_just_its_paths(ancestor, folded(design.style))
+      keys.has_just_its_paths(ancestor, folded(design.subject))
     }
   }
 }

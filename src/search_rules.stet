@@ -215,12 +215,18 @@ proof fn is_rightly_priced(all: [Progress], query: Query, stored: Stored, shown:
 }
 
 proof fn strict_match_comes_first(shown: [Match], query: Query, stored: Stored) {
-  require are_the_cheapest(shown, query, stored), query.wanted > 0
+  require has_keys(stored), are_the_cheapest(shown, query, stored), query.wanted > 0
   claim every _, design in stored {
     if every ladder in query.ladders { ladder.rungs[0].admits(ladder.field, design) } {
       shown.first()?.penalty == 0
     }
   } by {
+    prove every ladder in query.ladders { design.key(ladder.field) returns _ }
+    prove every ladder in query.ladders { ladder.first_admitting(design) returns _ }
+    prove every ladder in query.ladders { ladder.rungs[0].admits(ladder.field, design) returns _ }
+    prove every ladder in query.ladders { ladder.first_admitting(design) == 0 }
     prove every ladder in query.ladders { cost(ladder, design) == 0 }
+    prove fits(query, design)
+    prove price(query, design) == 0
   }
 }

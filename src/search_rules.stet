@@ -187,6 +187,8 @@ proof fn settled_are_the_cheapest(search: Widening, query: Query, stored: Stored
     }
   } by {
     costs = query.ladders.map(ladder => cost(ladder, design))
+
+    // Each ladder has admitted the design at its cost, or has an unread rung that's no dearer.
     prove every at, ladder in search.ladders { ladder.might_admit(row, costs[at]) }
     widening.nothing_cheaper_is_left_out(search, row, costs)
   }
@@ -206,6 +208,7 @@ proof fn is_rightly_priced(all: [Progress], query: Query, stored: Stored, shown:
     and fits(query, design)
     and shown.penalty == price(query, design)
 
+  // The row's penalty is a sum over the ladders, and each of its terms is the design's cost.
   if stored.get(shown.row) is some(design) {
     prove every at, ladder in query.ladders {
       all[at].admitted.get(shown.row) == cost(ladder, design)
@@ -221,12 +224,8 @@ proof fn strict_match_comes_first(shown: [Match], query: Query, stored: Stored) 
       shown.first()?.penalty == 0
     }
   } by {
-    prove every ladder in query.ladders { design.key(ladder.field) returns _ }
     prove every ladder in query.ladders { ladder.first_admitting(design) returns _ }
     prove every ladder in query.ladders { ladder.rungs[0].admits(ladder.field, design) returns _ }
-    prove every ladder in query.ladders { ladder.first_admitting(design) == 0 }
-    prove every ladder in query.ladders { cost(ladder, design) == 0 }
-    prove fits(query, design)
     prove price(query, design) == 0
   }
 }

@@ -177,6 +177,17 @@ test "whatever fails, a change happens completely or not at all" with scenarios 
   })
 }
 
+test "a design stays gone once a second remove has said that it's gone" with scenarios {
+  with_store([add_koi, add_wren], () => {
+    _ = simulate(() => run_command("book remove Koi"))
+    again = run_command("book remove Koi")
+    expect again.exit_code == 0 or again == failure(1, `no design is named "Koi"`)
+
+    power_loss()
+    expect run_command("book export").stdout == "{header}Wren,5,dotwork,animal/bird,45\n"
+  })
+}
+
 test "whatever fails during an import, the designs and their indexes agree" with scenarios {
   with_store([add_koi, add_wren], () => {
     check_all_or_nothing(

@@ -188,6 +188,27 @@ test "a design stays gone once a second remove has said that it's gone" with sce
   })
 }
 
+test "after an interrupted change, the next one makes the store last, even if it's refused"
+    with scenarios {
+  set_time_limit(120s)
+  interrupted = each(Sharer.add, Sharer.replace, Sharer.remove).command
+  next = each(
+    interrupted,
+    "book init",
+    "book remove Nobody",
+    add_rose.replace("60", "90"),
+    "book import -",
+  )
+  with_store([add_koi, add_wren], () => {
+    _ = simulate(() => run_command(interrupted))
+    expect run_command(next, input: sheet).exit_code is 0 | 1
+
+    seen = shown_state()
+    power_loss()
+    expect shown_state() == seen
+  })
+}
+
 test "whatever fails during an import, the designs and their indexes agree" with scenarios {
   with_store([add_koi, add_wren], () => {
     check_all_or_nothing(

@@ -37,6 +37,7 @@
 - An export is in the order of saving, and exact, with nothing escaped for a spreadsheet. It reads
   no index, so exporting and importing into a new store recovers from a damaged index.
 - A change that's killed or exits with 3 may or may not have been saved, but never in part. Even if
-  a search shows it, a power cut can still undo it, until another change or an `init` succeeds.
+  a search shows it, a power cut can still undo it, until an `init` or another change exits with 0,
+  or the store refuses a change because of the designs that it has.
 - If an `init` is interrupted, run it again. It refuses a folder that has segments but no manifest.
 - A merged file that couldn't be removed stays until the next change, and isn't read.

@@ -118,6 +118,10 @@ pub fn change<E>(path: Path, make_edits: fn(edit Change) fails E) {
 
   folder = io.Folder.open_to_edit(path)
   _lock = folder.lock()
+
+  // An interrupted change may have left its manifest unsynced. A refusal saves nothing, so without
+  // this a power cut could undo what it was based on.
+  folder.sync()
   before = read_manifest(folder)
   var edits = Change { stored: open_segments(folder, before) }
   make_edits(edit edits)

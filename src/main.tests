@@ -362,6 +362,17 @@ test "damage to any of several segments is reported, and gives no wrong answer" 
   })
 }
 
+test "check reports bytes after the end of a segment, which change no answer" with scenarios {
+  path = "book/2.segment"
+  with_three_segments(() => {
+    right_answers = [whole_search, "book export"].map(command => (command, run_command(command)))
+    write_file(path, concat([read_file_bytes(path) else panic("it's there"), "junk"]))
+    expect run_command("book check")
+      == failure(3, "{path} is damaged: it goes on after its last page")
+    for (command, right) in right_answers { expect run_command(command) == right }
+  })
+}
+
 fn reports_damage(result: CommandResult, path: Str) -> Bool {
   result.exit_code == 3
     and result.stdout.is_empty()

@@ -127,6 +127,35 @@ test "verifying counts the designs in every segment, and finds a wrong index in 
     and damage == trees.damaged(file, "the name index doesn't match the designs")
 }
 
+test "a store only verifies if each file is just as it was saved" (
+  kept: u16,
+  skipped: u8,
+  inserted: List<u8>,
+  counts_from_end: Bool,
+) {
+  create("book")
+  for name in ["a", "b", "c"] { change("book", (edit pending) => pending.put(sample(name))) }
+  name = each(io.list_names("book"))
+  good = io.read("book/{name}")
+
+  // Any stretch of the file, which may be empty, is replaced with any bytes.
+  offset = Int(kept) % (good.size + 1)
+  at = if counts_from_end { good.size - offset } else { offset }
+  spliced = concat([good[..at], inserted, good[min(at + Int(skipped), good.size)..]])
+  io.save("book/{name}", spliced)
+
+  if spliced == good {
+    expect verified() == 3
+  } else {
+    expect verified() fails trees.Damaged(damage) and damage.file == "book/{name}"
+  }
+}
+
+fn verified() -> Int {
+  var snapshot = open("book")
+  snapshot.verify()
+}
+
 table Word | text: Str {
   a        | "a"
   a_b      | "a/b"

@@ -106,5 +106,6 @@ as it's read.
   change, including merges that leave an older segment alone. The next change clears up any files
   that are left over. Also pairs of commands that run at the same time.
 - That `check` reports a changed byte or a cut anywhere in a store of three segments, and that
-  searches and exports then report it too or are still right. Also that it finds an index, in any
-  segment, whose checksums are right but which doesn't match the designs.
+  searches and exports then report it too or are still right. Also that it finds bytes that were
+  added to a file, and an index, in any segment, whose checksums are right but which doesn't match
+  the designs.

@@ -36,6 +36,12 @@ fn Roots.index(self, field: Field) -> read trees.Link {
   }
 }
 
+// Where the last page ends. A tree's root comes after its other pages.
+fn Roots.end(self) -> Int {
+  [@designs, @names, @size, @style, @subject, @minutes].map(root => root.offset + root.size).max()
+    else panic("the list isn't empty")
+}
+
 // Returns the contents of a segment's file. The designs' names have to differ.
 pub fn build(all: [Design], page_bytes: Size = trees.usual_page_bytes) -> (List<u8>, Roots) {
   require all.size > 0
@@ -127,7 +133,8 @@ pub fn Segment.live_designs(edit self) -> List<Design> {
   live
 }
 
-// Reads every page, and fails unless each index is exactly what the designs call for.
+// Reads every page, and fails unless each index is exactly what the designs call for and the file
+// has nothing more.
 pub fn Segment.verify(edit self) {
   all = @all_designs()
   if all.size != @summary.rows { fail damaged(@file, "it has the wrong number of designs") }
@@ -135,6 +142,10 @@ pub fn Segment.verify(edit self) {
   @verify_index(@summary.roots.names, name_entries(all), "name")
   for field in Field.all {
     @verify_index(@summary.roots.index(field), field_entries(all, field), field.name)
+  }
+
+  if @reader.file_size() > @summary.roots.end() {
+    fail damaged(@file, "it goes on after its last page")
   }
 }
 

@@ -55,6 +55,15 @@ fn with_forged_tree(take entries: List<trees.Entry>) -> (Segment, trees.Link) {
   (Segment.new(segment.summary, io.open("1.segment")), root)
 }
 
+// Until a root leads to the forged tree, nothing else is wrong. Verifying looks for this last.
+fn has_only_spare_bytes(edit segment: Segment) -> Bool {
+  segment.verify() catch trees.Damaged(damage) {
+    return damage.reason == "it goes on after its last page"
+  }
+
+  false
+}
+
 type Forgery = lost_entry | extra_entry | other_key | other_row
 
 fn Forgery.apply(self, take entries: List<trees.Entry>) -> List<trees.Entry> {
@@ -71,7 +80,7 @@ fn Forgery.apply(self, take entries: List<trees.Entry>) -> List<trees.Entry> {
 
 test "verifying compares the name index with the designs" {
   var (segment, forged) = with_forged_tree(each(Forgery.all).apply(name_entries(samples())))
-  segment.verify()
+  expect has_only_spare_bytes(edit segment)
   segment.summary.roots.names = forged
   expect segment.verify() fails trees.Damaged {
     reason: "the name index doesn't match the designs",
@@ -82,7 +91,7 @@ test "verifying compares the name index with the designs" {
 test "verifying compares each field's index with the designs" {
   field = each(Field.all)
   var (segment, forged) = with_forged_tree(each(Forgery.all).apply(field_entries(samples(), field)))
-  segment.verify()
+  expect has_only_spare_bytes(edit segment)
   match field {
     :size => segment.summary.roots.size = forged
     :style => segment.summary.roots.style = forged

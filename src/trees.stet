@@ -65,6 +65,8 @@ pub type Reader {
 
 pub fn Reader.new(take file: io.File) -> Reader { Reader { file } }
 
+pub fn Reader.file_size(self) -> Size { @file.size() }
+
 // Visits the entries in the range, in order, and reads only the pages whose keys overlap it.
 pub fn Reader.scan<E>(edit self, link: Link, range: keys.Range, visit: fn(Entry) fails E) {
   if link.last < range.low or link.first >= range.high { return }

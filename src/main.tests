@@ -425,6 +425,13 @@ test "a missing file is reported" with scenarios {
   })
 }
 
+test "init doesn't call a store ready if it has lost a segment" with scenarios {
+  with_store([add_koi], () => {
+    remove_file("book/1.segment")
+    expect run_command("book init") == failure(3, "book/1.segment: no such file or folder")
+  })
+}
+
 test "a reader that goes away ends the tool with 141" with scenarios {
   with_store([], () => {
     process = start_command("book export")

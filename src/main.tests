@@ -402,6 +402,18 @@ test "a merge never passes a damaged design off as sound" with scenarios {
   })
 }
 
+// A line for each command that the help lists, so that a new one can't be left out.
+fn every_command() -> List<Text> {
+  listed = run_command("--help").stdout.lines()[2..].filter_map(line => line.words().first())
+  listed.filter(name => not name.starts_with("-")).map(name => match name {
+    "add" => add_rose
+    "remove" => "book remove a"
+    "search" => whole_search
+    "import" => "book import -"
+    else => "book {name}"
+  })
+}
+
 test "every command reports the loss of any one file" with scenarios {
   path = each(three_segment_files)
   reason = if path == "book/manifest" {
@@ -412,8 +424,10 @@ test "every command reports the loss of any one file" with scenarios {
 
   with_three_segments(() => {
     remove_file(path)
-    for command in ["book check", "book export", whole_search, add_rose, "book remove a"] {
-      expect run_command(command) == failure(3, "{path}{reason}")
+    commands_to_try = every_command()
+    expect commands_to_try.size >= 7
+    for command in commands_to_try {
+      expect run_command(command, input: sheet) == failure(3, "{path}{reason}")
     }
   })
 }

@@ -39,5 +39,7 @@
 - A change that's killed or exits with 3 may or may not have been saved, but never in part. Even if
   a search shows it, a power cut can still undo it, until an `init` or another change exits with 0,
   or the store refuses a change because of the designs that it has.
+- Every command reports a lost file. Damage inside a segment is reported by a command that reads
+  that page, and `check` reads them all.
 - If an `init` is interrupted, run it again. It refuses a folder that has segments but no manifest.
 - A merged file that couldn't be removed stays until the next change, and isn't read.

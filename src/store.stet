@@ -14,11 +14,12 @@ const segment_suffix = ".segment"
 
 pub data NoStore { folder: Text }
 
-// Makes an empty store, or leaves the one that's there as it is.
+// Makes an empty store, or leaves the one that's there as it is. Fails if that has lost a file.
 pub fn create(path: Path) {
   folder = io.Folder.open_or_create(path)
   _lock = folder.lock()
   manifest = read_manifest(folder) catch NoStore(_) { Manifest {} }
+  _ = open_segments(folder, manifest)
   folder.save(manifest_name, manifest.encode())
 }
 

@@ -292,10 +292,22 @@ test "whatever fails in a merge, the next change leaves no file that isn't neede
     expect names == "{merge.names} Wren"
       or (result.exit_code != 0 and names == "a c d e f g h i j Wren")
     expect run_command("book check").exit_code == 0
-
-    manifest = manifests.decode(io.read("book/manifest")) else panic("the store is sound")
-    expect files_in_book() == manifest.segments.map(it => "{it.number}.segment") + ["manifest"]
+    expect files_in_book() == needed_files()
   })
+}
+
+test "the next change clears up a half-written segment, even if it saves no segment itself"
+    with scenarios {
+  with_three_segments(() => {
+    _ = simulate(() => run_command(add_rose))
+    expect run_command("book remove a").exit_code == 0
+    expect files_in_book() == needed_files()
+  })
+}
+
+fn needed_files() -> List<Text> {
+  manifest = manifests.decode(io.read("book/manifest")) else panic("the store is sound")
+  manifest.segments.map(it => "{it.number}.segment") + ["manifest"]
 }
 
 test "check reports a change to any byte, and no command gives a wrong answer" with scenarios {

@@ -42,4 +42,5 @@
 - Every command reports a lost file. Damage inside a segment is reported by a command that reads
   that page, and `check` reads them all.
 - If an `init` is interrupted, run it again. It refuses a folder that has segments but no manifest.
-- A merged file that couldn't be removed stays until the next change, and isn't read.
+- A half-written file, or a merged one that couldn't be removed, stays until the next change, and
+  isn't read.

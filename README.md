@@ -86,7 +86,8 @@ src/search_rules.stet). That's only tested. So is that a search comes to an end,
 **Proved of a change** (`store.change`):
 - It saves its new segment before the manifest that lists it, asks for both to be synced, and only
   succeeds once the manifest is saved.
-- It removes no file before then, and only segment files that the new manifest doesn't list.
+- It removes no file before then, and only segment files that the new manifest doesn't list. It then
+  has the standard library clear up what unfinished saves left behind.
 - Each segment that a merge leaves alone has more designs than all the later ones, and isn't mostly
   removed. The oldest one that it rewrites breaks one of those rules.
 

@@ -1,5 +1,6 @@
 // A store is a folder with a manifest and the segment files that it lists. A change saves a new
 // segment and then replaces the manifest, so a crash leaves either the old store or the new one.
+import file_changes
 import io
 import ./designs { Design, Field }
 import ./keys
@@ -117,6 +118,10 @@ pub fn change<E>(path: Path, make_edits: fn(edit Change) fails E) {
       and not lists(after, name)
   }
 
+  claim before file_changes.remove_temps(_) {
+    last io.Folder.save(_, saved, _, _, _) returned _ and saved == manifest_name
+  }
+
   folder = io.Folder.open_to_edit(path)
   _lock = folder.lock()
 
@@ -131,7 +136,10 @@ pub fn change<E>(path: Path, make_edits: fn(edit Change) fails E) {
   folder.save(manifest_name, after.encode())
 
   // Until that save has succeeded, a power cut could bring back a manifest that lists these files.
-  remove_unlisted(folder, after) catch e {
+  {
+    remove_unlisted(folder, after)
+    if file_changes.remove_temps(path) > 0 { folder.sync() }
+  } catch e {
     Log.line("flash: the change was saved, but an old file is left until the next one: {e}")
   }
 }

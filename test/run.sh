@@ -27,5 +27,15 @@ expect_exit 1 "$PROGRAM" book remove Rose
 expect_exit 3 "$PROGRAM" missing export
 expect_text err 'no such file or folder'
 
+# A terminal that's set to Latin-1 sends bytes that aren't UTF-8.
+latin=$(printf '\351t\351')
+expect_exit 2 "$PROGRAM" book add "$latin" --size 1 --style a --subject b --minutes 1
+expect_text err "isn't UTF-8"
+expect_exit 2 "$PROGRAM" book add Sun --size 1 --style "$latin" --subject b --minutes 1
+expect_exit 2 "$PROGRAM" book add Sun --size 1 --style a --subject "$latin" --minutes 1
+expect_exit 2 "$PROGRAM" book search --style "$latin"
+expect_exit 2 "$PROGRAM" book search --subject "b,$latin@1"
+expect_exit 0 "$PROGRAM" book add Été --size 1 --style été --subject b --minutes 1
+
 expect_exit 0 "$PROGRAM" --help
 expect_text out usage

@@ -25,6 +25,7 @@
   rungs are read first.
 - A query is refused if its penalties could add up to more than fits in a signed 64-bit number.
 - A size and a sitting time are whole numbers, from 1 up.
+- What's added, imported or searched for has to be UTF-8.
 - Names are trimmed, and two that differ only in case name the same design.
 - Styles and subjects are saved in lower case, with no spaces around their parts. They can't have a
   comma, an @ or a blank part, or begin with the part `any` or `parent`, as a ladder couldn't name

@@ -15,7 +15,7 @@ data Options { store: cli.File, command: Command }
 
 type Command =
   | init                                        // make an empty store
-  | add(name: Text, Add)                        // save a design
+  | add(name: Utf8, Add)                        // save a design
   | remove(name: Text)                          // remove a design
   | search(Search)                              // find the designs that concede the least
   | import_sheet(file: cli.FileOrDash, Import)  // save every design in a CSV file, or none of them
@@ -24,8 +24,8 @@ type Command =
 
 data Add {
   size: Amount,     // its longest side, in centimeters
-  style: Text,      // from general to particular, as in japanese/irezumi
-  subject: Text,    // from general to particular, as in animal/fish/koi
+  style: Utf8,      // from general to particular, as in japanese/irezumi
+  subject: Utf8,    // from general to particular, as in animal/fish/koi
   minutes: Amount,  // the sitting time
   replace: Bool,    // replace a different design that has this name
 }
@@ -35,15 +35,19 @@ data Import {
 }
 
 data Search {
-  size: Text?,       // centimeters, as in 8..10,6..12@1,any@5
-  style: Text?,      // as in japanese/irezumi,parent@2
-  subject: Text?,    // as in animal/fish/koi,parent@1,myth/dragon@3
-  minutes: Text?,    // as in ..120, which is fixed, since it has one rung
+  size: Utf8?,       // centimeters, as in 8..10,6..12@1,any@5
+  style: Utf8?,      // as in japanese/irezumi,parent@2
+  subject: Utf8?,    // as in animal/fish/koi,parent@1,myth/dragon@3
+  minutes: Utf8?,    // as in ..120, which is fixed, since it has one rung
   count: Count = 5,  // how many designs to show
   explain: Bool,     // list the index reads too
 }
 
 type Count = Int where it >= 1, "must be 1 or more"
+
+// An argument's other bytes arrive as private-use characters. `remove` takes any name, since a
+// store may have one like that.
+type Utf8 = Text where system.raw_name_bytes(it).utf8() is not none, "isn't UTF-8"
 
 Options is cli.Cli { store as "STORE", command as "COMMAND" }
 

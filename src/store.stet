@@ -122,6 +122,17 @@ pub fn change<E>(path: Path, make_edits: fn(edit Change) fails E) {
     last io.Folder.save(_, saved, _, _, _) returned _ and saved == manifest_name
   }
 
+  // The claims above cover every way in which a change alters a file.
+  claim never uses files except [
+    files.read,
+    io.Folder.open_to_edit,
+    io.Folder.lock,
+    io.Folder.sync,
+    io.Folder.save,
+    io.Folder.remove,
+    file_changes.remove_temps,
+  ]
+
   folder = io.Folder.open_to_edit(path)
   _lock = folder.lock()
 

@@ -7,6 +7,20 @@
   the most recently saved comes first.
 - **Must a rung contain the one before it?** Here it needn't. Each rung adds what it names to all
   that the earlier rungs admit, so `koi,dragon@2` means "a koi, or a dragon at a penalty of 2".
+- **Should a manifest that's older than its segments be refused?** If only the manifest is put back
+  from a backup, and its segments are still there, the store goes back to that time. `check` calls
+  it sound, and the next change deletes the newer segments without a word. Refusing would save those
+  designs, but couldn't notice every case, and would stop a whole backup being copied over a store.
+- **Should an export rescue what it can?** One damaged page of designs makes it print nothing, and
+  a lost manifest does the same. So no answer is ever incomplete, but only a backup recovers the
+  other designs. A separate command could print those that are still readable.
+- **Is an export for people or for programs?** It's exact, so that it can be imported again. But a
+  spreadsheet runs a name such as `=1+1` as a formula, which matters if names come from strangers.
+- **Should a search stop early when it can't find any more?** If a fixed condition admits nothing,
+  the other ladders are still read to their ends. The answer is right, and it took 0.1 s on a
+  million designs.
+- **Should a search or an export only show what will last?** They sync nothing, so that they work on
+  a failing disk. So they can show an interrupted change that a power cut then undoes.
 
 ## Rules that must always hold
 1. A condition that I fixed is never loosened, and no other goes past the end of its ladder.
@@ -34,7 +48,8 @@
   in a search. Each keeps its own spelling, and changing a saved one takes `--replace`.
 - Saving a design exactly as it's already stored succeeds, so an `add` or an `import` can be run
   again after a crash. The design then counts as the most recently saved.
-- An import finds its columns by name and ignores others. It's refused if it has a name twice.
+- An import finds its columns by name and ignores others. It's refused if two designs have the same
+  name, or two columns do.
 - An export is in the order of saving, and exact, with nothing escaped for a spreadsheet. It reads
   no index, so exporting and importing into a new store recovers from a damaged index.
 - A change that's killed or exits with 3 may or may not have been saved, but never in part. Even if
@@ -44,4 +59,4 @@
   that page, and `check` reads them all.
 - If an `init` is interrupted, run it again. It refuses a folder that has segments but no manifest.
 - A half-written file, or a merged one that couldn't be removed, stays until the next change, and
-  isn't read.
+  isn't read. Any file in the store that's named like `7.segment` and isn't in use counts as one.

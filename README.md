@@ -92,7 +92,8 @@ src/search_rules.stet). That's only tested. So is that a search comes to an end,
   removed. The oldest one that it rewrites breaks one of those rules.
 
 These are about the order of its calls and the choice of a merge. What the files hold, and what a
-crash leaves of them, is only tested.
+crash leaves of them, is only tested. So is that writers take turns, and that a new segment never
+takes the name of one that's in use.
 
 **Checked as it runs:** each design that's shown is tested against the ladders again, without its
 keys, and its concessions have to add up to its penalty. Every page is checked against its checksum
@@ -100,6 +101,7 @@ as it's read.
 
 **Only tested:**
 - That the command line, a ladder's text and CSV are read as they're meant, and the printed table.
+- That styles and subjects match in any case, and keep their spelling.
 - The B-trees and segments, which are compared with plain lists.
 - Whole searches, against trying every combination on generated stores of up to hundreds of designs,
   with replaced and removed ones and every kind of rung, and against a scan of a million designs.

@@ -458,6 +458,46 @@ test "init doesn't call a store ready if it has lost a segment" with scenarios {
   })
 }
 
+// Each file in the book's folder, by name.
+fn copy_of_book() -> List<(Text, List<u8>)> {
+  files_in_book().map(name => (name, io.read("book/{name}")))
+}
+
+fn add_named(name: Str) -> Text {
+  "book add {name} --size 5 --style dotwork --subject animal --minutes 30"
+}
+
+fn sheet_of(names: [Text]) -> Text {
+  header + names.map(name => "{name},5,dotwork,animal,30\n").join("")
+}
+
+fn old_manifest_failure(newer: [Text]) -> CommandResult {
+  files = newer.map(name => "book/{name}").join(", ")
+  advice = "Moving them out of the folder takes the store back to the manifest's time."
+  failure(3, "the manifest looks older than these files: {files}. {advice}")
+}
+
+test "an old manifest is refused until the newer segments are moved out" with scenarios {
+  imported = sheet_of(List.filled_by(400, n => "old{n}"))
+  with_store([], () => {
+    expect run_command("book import -", input: imported).exit_code == 0
+    old_manifest = io.read("book/manifest")
+    for n in 0..7 { expect run_command(add_named("new{n}")).exit_code == 0 }
+    expect run_command("book remove old7").exit_code == 0
+    write_file("book/manifest", old_manifest)
+
+    before = copy_of_book()
+    newer: List<Text> = ["5.segment", "7.segment", "8.segment"]
+    expect run_command("book check") == old_manifest_failure(newer)
+    expect run_command(add_rose) == old_manifest_failure(newer)
+    expect copy_of_book() == before
+
+    for name in newer { remove_file("book/{name}") }
+    expect run_command("book export") == CommandResult { stdout: imported }
+    expect run_command(add_rose).exit_code == 0
+  })
+}
+
 test "a reader that goes away ends the tool with 141" with scenarios {
   with_store([], () => {
     process = start_command("book export")

@@ -498,6 +498,101 @@ test "an old manifest is refused until the newer segments are moved out" with sc
   })
 }
 
+// Expects every command to name just these files, and to leave the whole folder as it is.
+fn expect_refusals(newer: [Text]) {
+  before = copy_of_book()
+  for command in every_command() {
+    expect run_command(command, input: sheet) == old_manifest_failure(newer)
+    expect copy_of_book() == before
+  }
+}
+
+type Name = a | b | c | d | e | f
+type Step = save(Name) | remove(Name)
+type Steps = List<Step> where it.size <= 12
+
+// Returns how many segment files the steps saved, including those that were merged away again.
+fn take_steps(steps: Steps) -> Int {
+  var saved = 0
+  for step in steps {
+    before = files_in_book()
+    match step {
+      :save(name) => { expect run_command(add_named(name.name)).exit_code == 0 }
+      :remove(name) => { expect run_command("book remove {name}").exit_code is 0 | 1 }
+    }
+
+    saved += files_in_book().count(name => not before.has(name))
+  }
+
+  saved
+}
+
+test "whenever a backup was made, putting it back is refused just if it leaves newer segments" (
+  earlier: Steps,
+  later: Steps,
+  restores_all: Bool,
+) with scenarios {
+  with_store([], () => {
+    // A change that was interrupted at the time of the backup could have saved one more segment.
+    could_be_left = take_steps(earlier) + 1
+    (backup, shown) = (copy_of_book(), shown_state())
+    saved_since = take_steps(later)
+    for (name, contents) in backup {
+      if restores_all or name == "manifest" { write_file("book/{name}", contents) }
+    }
+
+    newer = List
+      .filled_by(saved_since, n => "{could_be_left + 1 + n}.segment")
+      .filter(name => files_in_book().has(name))
+    if not newer.is_empty() { expect_refusals(newer) }
+
+    for name in newer { remove_file("book/{name}") }
+    if backup.all(((name, _)) => files_in_book().has(name)) {
+      expect shown_state() == shown
+      expect run_command(add_rose).exit_code == 0
+    }
+  })
+}
+
+test "a segment that's too new is reported first, whatever it holds and however it's numbered"
+    with scenarios {
+  number = each("5", "005", "10", "9223372036854775808", "18446744073709551616")
+  with_three_segments(() => {
+    write_file("book/{number}.segment", each("", "newer"))
+    expect_refusals(["{number}.segment"])
+    write_file("book/1.segment", "oops")
+    remove_file("book/2.segment")
+    expect_refusals(["{number}.segment"])
+  })
+}
+
+test "a segment that a crash could have left, or another kind of file, isn't refused"
+    with scenarios {
+  with_three_segments(() => {
+    shown = shown_state()
+    for name in ["4.segment", "04.segment", ".segment", "x9.segment", "9.segment.bak", "9"] {
+      write_file("book/{name}", "junk")
+    }
+
+    expect shown_state() == shown
+    expect run_command("book remove a").exit_code == 0
+    expect files_in_book().join(" ")
+      == ".segment 1.segment 2.segment 3.segment 9 9.segment.bak manifest x9.segment"
+  })
+}
+
+test "what two interrupted changes and a power cut leave still opens" with scenarios {
+  with_store([add_koi], () => {
+    simulate(() => {
+      _ = run_command(add_rose)
+      _ = run_command(add_wren)
+    })
+
+    power_loss()
+    expect run_command("book check").exit_code == 0
+  })
+}
+
 test "a reader that goes away ends the tool with 141" with scenarios {
   with_store([], () => {
     process = start_command("book export")

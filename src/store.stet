@@ -25,6 +25,13 @@ pub fn create(path: Path) {
 }
 
 fn read_manifest(folder: io.Folder) -> Manifest {
+  // No command gets a manifest that's too old for a segment in its folder.
+  claim if succeeds {
+    last io.Folder.list_names(_, _) returned names and every name in names {
+      if is_segment_name(name) { accounts_for(result, name) }
+    }
+  }
+
   file = folder.name_of(manifest_name)
   contents = folder.read(manifest_name) catch io.Error { reason: :missing, .. } {
     // Taking this for an empty folder would let a new store overwrite the designs.
@@ -38,6 +45,11 @@ fn read_manifest(folder: io.Folder) -> Manifest {
 fn segment_name(number: Size) -> Text { "{number}{segment_suffix}" }
 
 fn is_segment_name(name: Str) -> Bool { name.strip_suffix(segment_suffix)?.to_u64() is not none }
+
+// Whether this manifest's store, or an interrupted change to it, could have saved the segment.
+spec fn accounts_for(manifest: Manifest, name: Str) -> Bool {
+  name.strip_suffix(segment_suffix)?.to_u64() is some(number) and number <= manifest.next_number
+}
 
 // The store as it was at one moment. Its files stay open, so later changes don't affect it.
 pub type Snapshot { segments: List<Segment> }
@@ -116,6 +128,16 @@ pub fn change<E>(path: Path, make_edits: fn(edit Change) fails E) {
       and last save_segment returned after
       and is_segment_name(name)
       and not lists(after, name)
+  }
+
+  // A segment that's too new for the manifest that was read is neither removed nor overwritten.
+  claim before io.Folder.remove(_, name, _) {
+    last read_manifest returned found and accounts_for(found, name)
+  }
+
+  claim before io.Folder.save(_, name, _, _, _) {
+    last read_manifest returned found
+      and (name == manifest_name or name == segment_name(found.next_number))
   }
 
   claim before file_changes.remove_temps(_) {

@@ -7,10 +7,6 @@
   the most recently saved comes first.
 - **Must a rung contain the one before it?** Here it needn't. Each rung adds what it names to all
   that the earlier rungs admit, so `koi,dragon@2` means "a koi, or a dragon at a penalty of 2".
-- **Should a manifest that's older than its segments be refused?** If only the manifest is put back
-  from a backup, and its segments are still there, the store goes back to that time. `check` calls
-  it sound, and the next change deletes the newer segments without a word. Refusing would save those
-  designs, but couldn't notice every case, and would stop a whole backup being copied over a store.
 - **Should an export rescue what it can?** One damaged page of designs makes it print nothing, and
   a lost manifest does the same. So no answer is ever incomplete, but only a backup recovers the
   other designs. A separate command could print those that are still readable.
@@ -32,6 +28,7 @@
 5. A change that was reported as saved survives a crash or a power cut, and one that was
    interrupted happened completely or not at all.
 6. A damaged file is reported. It never gives me a wrong answer.
+7. A segment file that's too new for its manifest is never deleted, overwritten or silently ignored.
 
 ## Other rules
 - A search needs at least one condition. A field that has none doesn't matter.
@@ -57,6 +54,9 @@
   or the store refuses a change because of the designs that it has.
 - Every command reports a lost file. Damage inside a segment is reported by a command that reads
   that page, and `check` reads them all.
+- A segment that's too new is reported ahead of a lost or damaged one. A wrong command line or CSV
+  is still reported first, since the store isn't opened for it.
 - If an `init` is interrupted, run it again. It refuses a folder that has segments but no manifest.
 - A half-written file, or a merged one that couldn't be removed, stays until the next change, and
-  isn't read. Any file in the store that's named like `7.segment` and isn't in use counts as one.
+  isn't read. Any file in the store that's named like `7.segment` and isn't in use counts as one,
+  unless its number is too new.

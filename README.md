@@ -33,7 +33,7 @@ penalty  name          size  style             subject               minutes  co
 | `check` | Reads every page, and compares the indexes with the designs. |
 
 The exit code is 0 for success, even if nothing is found, 1 for a change that's refused, 2 for a
-wrong command line, and 3 for a file that's missing, damaged or can't be written.
+wrong command line, and 3 for a file that's missing, damaged, out of date or can't be written.
 
 ## Ladders
 
@@ -48,6 +48,27 @@ fixed.** A design's penalty is the sum, over the ladders, of the cheapest rung t
 | `animal/fish` | that style or subject, and all below it, such as `animal/fish/koi` |
 | `parent` | the style or subject above the previous rung's. Above a top one is `any` |
 | `any` | everything |
+
+## Backing up and restoring
+
+**To back up,** copy the whole folder to a new place while no command is changing it, and run `check`
+on the copy. Or keep the output of `export`, which is safe at any time.
+
+**To restore,** move the store's folder aside, and copy the whole backup to where it was. Don't put
+back single files, or copy a backup over a store. Restore an export by `init` and `import` in a new
+folder.
+
+**An old manifest is refused.** Segments are numbered in the order in which they're saved, and an
+interrupted change can only leave the next one after the manifest's time. If a file such as
+`9.segment` has a higher number than that, every command names it, exits with 3 and alters nothing.
+Moving those files out of the folder takes the store back to the manifest's time. That needs the
+segments of that time too, so if a merge has removed one since, restore the whole backup.
+
+**Some old manifests can't be noticed.** If the folder has no segment beyond that next one, as after
+a single `add` or `import` or some removals, it looks just like what a crash leaves. The store then
+goes back to the manifest's time without a word: removed designs return, and the next change deletes
+or overwrites that one segment. It isn't named in a refusal either, so copy the whole folder before
+you move anything out of it.
 
 ## How it works
 
@@ -88,12 +109,18 @@ src/search_rules.stet). That's only tested. So is that a search comes to an end,
   succeeds once the manifest is saved.
 - It removes no file before then, and only segment files that the new manifest doesn't list. It then
   has the standard library clear up what unfinished saves left behind.
+- It removes no segment that's numbered above the next number of the manifest that it read, and the
+  only segment that it saves has that number.
 - Each segment that a merge leaves alone has more designs than all the later ones, and isn't mostly
   removed. The oldest one that it rewrites breaks one of those rules.
 
 These are about the order of its calls and the choice of a merge. What the files hold, and what a
 crash leaves of them, is only tested. So is that writers take turns, and that a new segment never
 takes the name of one that's in use.
+
+**Proved of reading the manifest** (`store.read_manifest`): it fails if the folder lists a segment
+that's too new. That every command then stops, names the files and alters nothing is only tested. So
+is that what a crash leaves isn't refused.
 
 **Checked as it runs:** each design that's shown is tested against the ladders again, without its
 keys, and its concessions have to add up to its penalty. Every page is checked against its checksum

@@ -113,6 +113,11 @@ fn refusal_message(refusal: commands.Refusal) -> Text {
   }
 }
 
+fn old_manifest_message(refusal: store.OldManifest) -> Text {
+  advice = "Moving them out of the folder takes the store back to the manifest's time."
+  "the manifest looks older than these files: {refusal.newer_files.join(", ")}. {advice}"
+}
+
 fn main() -> u8 {
   options = cli.read<Options>("flash", reject_repeats: true) catch e { return cli.report(e) }
   output = run(options.store.path(), options.command) catch e {
@@ -123,6 +128,7 @@ fn main() -> u8 {
       ladders.BadLadder(it) => report(exit_bad_usage, "--{it.field} \"{it.rung}\": {it.reason}")
       search.BadQuery(it) => report(exit_bad_usage, it.message)
       store.NoStore(it) => report(exit_file_trouble, "{it.folder} isn't a store (init makes one)")
+      store.OldManifest(it) => report(exit_file_trouble, old_manifest_message(it))
       trees.Damaged(it) => report(exit_file_trouble, "{it.file} is damaged: {it.reason}")
       io.Error(error) => report(exit_file_trouble, error.unquoted())
     }

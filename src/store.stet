@@ -14,8 +14,9 @@ const manifest_name = "manifest"
 const segment_suffix = ".segment"
 
 pub data NoStore { folder: Text }
+pub data OldManifest { newer_files: List<Text> }
 
-// Makes an empty store, or leaves the one that's there as it is. Fails if that has lost a file.
+// Makes an empty store, or leaves the one that's there as it is. Fails if that can't be opened.
 pub fn create(path: Path) {
   folder = io.Folder.open_or_create(path)
   _lock = folder.lock()
@@ -39,12 +40,33 @@ fn read_manifest(folder: io.Folder) -> Manifest {
     fail NoStore { folder: folder.name }
   }
 
-  manifests.decode(contents) else fail trees.damaged(file, "it isn't a valid manifest")
+  manifest = manifests.decode(contents) else fail trees.damaged(file, "it isn't a valid manifest")
+  newer = folder.list_names().filter(name => is_too_new(name, manifest))
+  if newer.is_empty() { return manifest }
+
+  // The names are in order already, except that 9.segment belongs before 10.segment.
+  fail OldManifest {
+    newer_files: newer.sorted_by(name => name.size).map(name => folder.name_of(name)),
+  }
 }
 
 fn segment_name(number: Size) -> Text { "{number}{segment_suffix}" }
 
-fn is_segment_name(name: Str) -> Bool { name.strip_suffix(segment_suffix)?.to_u64() is not none }
+fn is_segment_name(name: Str) -> Bool {
+  claim if name.strip_suffix(segment_suffix)?.to_u64() is not none { result }
+
+  name.strip_suffix(segment_suffix) is some(digits)
+    and not digits.is_empty()
+    and digits.bytes.all(byte => byte.is_digit())
+}
+
+// An interrupted change can leave the segment with the manifest's next number, but no later one,
+// since a change makes the manifest that it reads durable before it saves anything.
+fn is_too_new(name: Str, manifest: Manifest) -> Bool {
+  if not is_segment_name(name) { return false }
+  number = name.trim_suffix(segment_suffix).to_u64() else return true  // It has too many digits.
+  number > u64(manifest.next_number)
+}
 
 // Whether this manifest's store, or an interrupted change to it, could have saved the segment.
 spec fn accounts_for(manifest: Manifest, name: Str) -> Bool {
@@ -170,7 +192,7 @@ pub fn change<E>(path: Path, make_edits: fn(edit Change) fails E) {
 
   // Until that save has succeeded, a power cut could bring back a manifest that lists these files.
   {
-    remove_unlisted(folder, after)
+    remove_unlisted(folder, before, after)
     if file_changes.remove_temps(path) > 0 { folder.sync() }
   } catch e {
     Log.line("flash: the change was saved, but an old file is left until the next one: {e}")
@@ -242,9 +264,11 @@ spec fn lists(manifest: Manifest, name: Str) -> Bool {
 }
 
 // Removes the segments that were merged away, now or just before an earlier crash.
-fn remove_unlisted(folder: io.Folder, manifest: Manifest) {
-  listed = Set.of(manifest.segments.map(summary => segment_name(summary.number)))
+fn remove_unlisted(folder: io.Folder, before: Manifest, after: Manifest) {
+  listed = Set.of(after.segments.map(summary => segment_name(summary.number)))
   for name in folder.list_names() {
+    // The lock doesn't stop someone from copying a file in while the change runs.
+    if is_too_new(name, before) { continue }
     if is_segment_name(name) and not listed.has(name) { folder.remove(name) }
   }
 }

@@ -109,6 +109,16 @@ test "a merged file that was left behind is ignored, and goes at the next change
   expect io.list_names("book") == ["2.segment", "manifest"]
 }
 
+test "a newer segment that's copied in during a change is kept" {
+  create("book")
+  change("book", (edit pending) => {
+    io.save("book/9.segment", "newer")
+    pending.put(sample("a"))
+  })
+
+  expect io.list_names("book") == ["1.segment", "9.segment", "manifest"]
+}
+
 test "verifying counts the designs in every segment, and finds a wrong index in any of them" {
   create("book")
   for n in 0..11 { change("book", (edit pending) => pending.put(sample("{n}"))) }

@@ -1,22 +1,10 @@
 # Notes
 
 ## Open questions
-- **Which of several equally cheap designs are shown when there's room for only some?** SPEC.md
-  doesn't say, and it wants widening to stop as soon as enough are settled. So the search shows
-  those that it finds first, and reads no further for a tie. Among designs that are found together,
-  the most recently saved comes first.
-- **Must a rung contain the one before it?** Here it needn't. Each rung adds what it names to all
-  that the earlier rungs admit, so `koi,dragon@2` means "a koi, or a dragon at a penalty of 2".
-- **Should an export rescue what it can?** One damaged page of designs makes it print nothing, and
-  a lost manifest does the same. So no answer is ever incomplete, but only a backup recovers the
-  other designs. A separate command could print those that are still readable.
-- **Is an export for people or for programs?** It's exact, so that it can be imported again. But a
-  spreadsheet runs a name such as `=1+1` as a formula, which matters if names come from strangers.
-- **Should a search stop early when it can't find any more?** If a fixed condition admits nothing,
-  the other ladders are still read to their ends. The answer is right, and it took 0.1 s on a
-  million designs.
-- **Should a search or an export only show what will last?** They sync nothing, so that they work on
-  a failing disk. So they can show an interrupted change that a power cut then undoes.
+- **What if an old manifest lists a segment that has been merged away since?** The refusal says to
+  move the newer files out, but the store then reports that segment as missing. Its designs are in
+  one of the files that were moved, which no command reads without the manifest that listed it. So
+  only the whole backup makes the store work again.
 
 ## Rules that must always hold
 1. A condition that I fixed is never loosened, and no other goes past the end of its ladder.
@@ -29,9 +17,16 @@
    interrupted happened completely or not at all.
 6. A damaged file is reported. It never gives me a wrong answer.
 7. A segment file that's too new for its manifest is never deleted, overwritten or silently ignored.
+8. A rescue prints only designs that are in my book, exactly as I saved them. Those that it prints
+   and those that it reports lost add up to the whole book.
 
 ## Other rules
 - A search needs at least one condition. A field that has none doesn't matter.
+- A search reads no further for a tie. It shows the designs that it found first, and then the most
+  recently saved.
+- A rung needn't contain the one before it. It adds what it names to all that the earlier rungs
+  admit, so `koi,dragon@2` means "a koi, or a dragon at a penalty of 2".
+- A search may read on when a fixed condition admits nothing.
 - A later rung may be free, as in `koi,dragon@0`. It's still listed as a concession, and the strict
   rungs are read first.
 - A query is refused if its penalties could add up to more than fits in a signed 64-bit number.
@@ -49,11 +44,15 @@
   name, or two columns do.
 - An export is in the order of saving, and exact, with nothing escaped for a spreadsheet. It reads
   no index, so exporting and importing into a new store recovers from a damaged index.
+- A rescue counts a design as lost if it can't be read for any reason, such as a disk error or a
+  file that it may not open. It says why, for each file that lost designs, and adds a total if
+  several did. Damage that only touches removed or replaced designs loses nothing, and isn't shown.
+- A search or an export syncs nothing, so it works on a failing disk.
 - A change that's killed or exits with 3 may or may not have been saved, but never in part. Even if
   a search shows it, a power cut can still undo it, until an `init` or another change exits with 0,
   or the store refuses a change because of the designs that it has.
 - Every command reports a lost file. Damage inside a segment is reported by a command that reads
-  that page, and `check` reads them all.
+  that page, and `check` reads them all. A rescue only reports what cost designs.
 - A segment that's too new is reported ahead of a lost or damaged one. A wrong command line or CSV
   is still reported first, since the store isn't opened for it.
 - If an `init` is interrupted, run it again. It refuses a folder that has segments but no manifest.

@@ -82,6 +82,28 @@ pub fn Reader.scan<E>(edit self, link: Link, range: keys.Range, visit: fn(Entry)
   }
 }
 
+// Visits, in order, each entry that the checksums still vouch for. If a page can't be read, that
+// leaves out all the entries below it, and the result says what was wrong with the first such page.
+pub fn Reader.salvage(edit self, link: Link, visit: fn(Entry)) -> Text? {
+  page = @page(link, keeps: false) catch e {
+    return match e {
+      Damaged(damage) => damage.reason
+      io.Error(error) => "{error.reason}"
+    }
+  }
+
+  var first_trouble: Text? = none
+  match page {
+    :leaf(entries) => for entry in entries { visit(entry) }
+    :branch(links) => for child in links {
+      trouble = @salvage(child, visit)
+      if first_trouble is none { first_trouble = trouble }
+    }
+  }
+
+  first_trouble
+}
+
 pub fn Reader.get(edit self, root: Link, key: [u8]) -> List<u8>? {
   var found: List<u8>? = none
   @scan(root, keys.only(key), entry => found = entry.value)

@@ -64,3 +64,42 @@ test "a change to any byte is noticed, and so is a cut there" {
     }
   }
 }
+
+fn salvaged(root: Link) -> (List<Int>, Text?) {
+  var reader = open_tree(), found = List<Int>()
+  trouble =
+    reader.salvage(root, entry => found.push(entry.value.to_int() else panic("each is a number")))
+  (found, trouble)
+}
+
+fn Reader.children(edit self, link: Link) -> List<Link> {
+  :branch(links) = @page(link, keeps: false) else panic("the page is a branch")
+  links
+}
+
+test "salvaging leaves out just the entries below a damaged page" {
+  // Each of the 200 leaves has one entry, and there are four branches below the root.
+  root = save_tree(count_to(200), 1)
+  expect salvaged(root) == (count_to(200), none)
+
+  var reader = open_tree()
+  branches = reader.children(root)
+  leaves = reader.children(branches[1])
+  (link, low, high) =
+    each((root, 0, 200), (branches[0], 0, 64), (branches[3], 192, 200), (leaves[2], 66, 67))
+  at = link.offset + each(0, link.size - 1)
+  Fs.files["tree"][at] ^= 1
+  (found, trouble) = salvaged(root)
+  expect found == count_to(200).filter(n => not (low <= n < high))
+  expect trouble == "the page at byte {link.offset} fails its checksum"
+}
+
+test "salvaging goes on past a page that the disk can't read" {
+  root = save_tree(count_to(3), 1)
+  var reader = open_tree(), found = List<u8>()
+
+  // The root is read first, and then the leaves.
+  Fs.failing_calls = [2]
+  expect reader.salvage(root, entry => found.extend(entry.value)) is not none
+  expect found == "02".bytes.list()
+}

@@ -27,6 +27,27 @@ pub fn Summary.fill(self) -> merging.Fill {
   merging.Fill { live: @rows - removed, removed }
 }
 
+// Takes what's left of each row, and returns the live designs and how many more there should be.
+pub fn Summary.survivors(self, take found: List<Design?>) -> (List<Design>, Size) {
+  require found.size == @rows
+  claim result.0.size + result.1 == @live_rows_before(@rows)
+  claim every design in result.0 {
+    any row in 0..@rows { not @removed.has(row) and (old found)[row] == design }
+  }
+
+  var live = List<Design>(), lost: Size = 0
+  for row, slot in take found {
+    if @removed.has(row) { continue }
+    if take slot is some(design) { live.push(design) } else { lost += 1 }
+  }
+
+  (live, lost)
+}
+
+pub spec fn Summary.live_rows_before(self, end: Int) -> Int {
+  range_list(0, end).count(row => not @removed.has(row))
+}
+
 fn Roots.index(self, field: Field) -> read trees.Link {
   match field {
     :size => @size
@@ -131,6 +152,21 @@ pub fn Segment.live_designs(edit self) -> List<Design> {
   }
 
   live
+}
+
+// Returns each row's design, or none if no checksum vouches for it, and the first damage that was
+// met. It reads no index.
+pub fn Segment.salvage(edit self) -> (List<Design?>, Text?) {
+  claim result.0.size == (old self).summary.rows
+
+  var found = List.filled<Design?>(@summary.rows, none)
+  trouble = @reader.salvage(@summary.roots.designs, entry => {
+    if entry.key.be64(0) is some(row) and row < u64(found.size) {
+      found[Int(row)] = bytes.try_decode<Design>(entry.value)
+    }
+  })
+
+  (found, trouble)
 }
 
 // Reads every page, and fails unless each index is exactly what the designs call for and the file

@@ -124,3 +124,16 @@ test "a design that's missing or garbled is reported" {
   expect segment.design(0) fails trees.Damaged { reason: "a design can't be decoded", .. }
   expect segment.design(1) fails trees.Damaged { reason: "row 1 is missing", .. }
 }
+
+test "salvaging passes over an entry that's intact but isn't a row's design" {
+  rose = bytes.encode(samples()[1])
+  var (segment, forged) = with_forged_tree([
+    trees.Entry { key: [0], value: rose },
+    trees.Entry { key: keys.of_number(0), value: [0xff] },
+    trees.Entry { key: keys.of_number(1), value: rose },
+    trees.Entry { key: keys.of_number(3), value: rose },
+  ])
+  segment.summary.roots.designs = forged
+  (found, _) = segment.salvage()
+  expect segment.summary.survivors(found) == (samples()[1..2].list(), 2)
+}

@@ -126,6 +126,50 @@ pub fn Snapshot.verify(edit self) -> Int {
 
 pub fn Snapshot.pages_read(self) -> Int { @segments.sum(segment => segment.pages_read()) }
 
+pub data Loss { file: Text, count: Size, reason: Text }
+pub data Rescue { designs: List<Design> = [], losses: List<Loss> = [] }
+
+// Returns the designs that can still be read, in the order in which they were saved, and how many
+// each file has lost.
+pub fn rescue(path: Path) -> Rescue {
+  // Only the manifest is needed, and each design that it counts is either returned or lost.
+  claim if read_manifest returned _ { succeeds }
+  claim if succeeds {
+    last read_manifest returned manifest
+      and result.designs.size + result.losses.sum(loss => loss.count)
+        == manifest.segments.sum(summary => summary.live_rows_before(summary.rows))
+  }
+
+  claim never uses files except [files.read, io.Folder.lock]
+
+  // The lock is held to the end, so that a file that's merged away isn't taken for a lost one.
+  folder = io.Folder.open_to_read(path)
+  _lock = folder.lock(shared: true)
+  manifest = read_manifest(folder)
+  var rescued = Rescue {}
+  for summary in manifest.segments {
+    (found, trouble) = salvage_segment(folder, summary)
+    (live, lost) = summary.survivors(found)
+    rescued.designs.append(live)
+    if lost > 0 {
+      file = folder.name_of(segment_name(summary.number))
+      reason = trouble else "a design is missing or can't be decoded"
+      rescued.losses.push(Loss { file, count: lost, reason })
+    }
+  }
+
+  rescued
+}
+
+fn salvage_segment(folder: io.Folder, summary: segments.Summary) -> (List<Design?>, Text?) {
+  file = folder.open(segment_name(summary.number)) catch e {
+    return (List.filled<Design?>(summary.rows, none), "{e.reason}")
+  }
+
+  var segment = Segment.new(summary, file)
+  segment.salvage()
+}
+
 // Edits that haven't been saved yet. `added` is found by the keys of the designs' names.
 pub type Change { stored: Snapshot, added: Map<List<u8>, Design> = Map() }
 

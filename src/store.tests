@@ -166,6 +166,94 @@ fn verified() -> Int {
   snapshot.verify()
 }
 
+// Two of these fill a page.
+fn bulky(name: Str, size: designs.Amount = 10) -> Design {
+  Design { ..sample(name, size), style: "s".repeat(1500) }
+}
+
+type Harm = flip(at: u16) | cut(at: u16) | delete
+
+fn Harm.apply(self, file: Str) {
+  size = Fs.files.get(file)?.size else return
+  match self {
+    :flip(at) => if size > 0 { Fs.files[file][Int(at) % size] ^= 1 }
+    :cut(at) => Fs.files[file].truncate(Int(at) % (size + 1))
+    :delete => _ = Fs.files.swap_remove(file)
+  }
+}
+
+// A slow rescue, which looks up each of the book's designs by itself, at the row where it was.
+fn rescue_by_lookups(places: [(segments.Summary, Size, Design)]) -> (List<Design>, List<Text>) {
+  var left = List<Design>(), lost_from = List<Text>()
+  for (summary, row, design) in places {
+    file: Path = "book/{segment_name(summary.number)}"
+    {
+      var segment = Segment.new(summary, io.open(file))
+      _ = segment.design(row)
+      left.push(design)
+    } catch _ {
+      lost_from.push(file.display())
+    }
+  }
+
+  (left, lost_from)
+}
+
+test "a rescue returns the designs that can still be looked up, and counts the rest" (
+  edits: List<Edit>,
+  harms: List<(u8, Harm)>,
+) {
+  create("book")
+  var book = "x a b y c d e z f".words().map(name => bulky(name))
+  change("book", (edit pending) => for design in book { pending.put(design) })
+  for step in edits {
+    name = match step {
+      :put(it, _) | :remove(it) => it.name
+    }
+
+    book.retain(design => design.name != name)
+    if step is :put(_, size) {
+      book.push(bulky(name, size))
+      change("book", (edit pending) => pending.put(bulky(name, size)))
+    } else {
+      change("book", (edit pending) => _ = pending.remove(name))
+    }
+  }
+
+  summaries = read_manifest(io.Folder.open_to_read("book")).segments
+  var places = List<(segments.Summary, Size, Design)>()
+  for summary in summaries {
+    for row in 0..summary.rows {
+      if not summary.removed.has(row) { places.push((summary, row, book[places.size])) }
+    }
+  }
+
+  expect places.size == book.size
+  for (which, harm) in harms {
+    harm.apply("book/{segment_name(summaries[Int(which) % summaries.size].number)}")
+    (left, lost_from) = rescue_by_lookups(places)
+    rescued = rescue("book")
+    expect rescued.designs == left
+    expect rescued.losses.flat_map(loss => List.filled(loss.count, loss.file)) == lost_from
+    expect rescued.losses.all(loss => loss.count > 0)
+  }
+}
+
+test "a damaged page only loses the designs on it that are still in the book" {
+  create("book")
+  all = Name.all.map(name => bulky(name.name))
+  change("book", (edit pending) => for design in all { pending.put(design) })
+  Harm.flip(100).apply("book/1.segment")
+  loss = Loss { file: "book/1.segment", count: 2, reason: "the page at byte 0 fails its checksum" }
+  expect rescue("book") == Rescue { designs: all[2..], losses: [loss] }
+
+  change("book", (edit pending) => { expect pending.remove("a") })
+  expect rescue("book") == Rescue { designs: all[2..], losses: [Loss { ..loss, count: 1 }] }
+
+  change("book", (edit pending) => pending.put(bulky("b", 20)))
+  expect rescue("book") == Rescue { designs: all[2..].list() + [bulky("b", 20)] }
+}
+
 table Word | text: Str {
   a        | "a"
   a_b      | "a/b"

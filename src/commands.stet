@@ -52,6 +52,12 @@ pub fn export(folder: Path) -> Text {
   spreadsheets.write(snapshot.designs())
 }
 
+// Also returns what the text had to leave out.
+pub fn rescue(folder: Path) -> (Text, List<store.Loss>) {
+  rescued = store.rescue(folder)
+  (spreadsheets.write(rescued.designs), rescued.losses)
+}
+
 pub fn find(folder: Path, query: Query, explains: Bool) -> Text {
   var snapshot = store.open(folder)
   answer = search.run(edit snapshot, query)

@@ -19,7 +19,7 @@ type Command =
   | remove(name: Text)                          // remove a design
   | search(Search)                              // find the designs that concede the least
   | import_sheet(file: cli.FileOrDash, Import)  // save every design in a CSV file, or none of them
-  | export                                      // print every design as CSV
+  | export(Export)                              // print every design as CSV
   | check                                       // read the whole store, and report any damage
 
 data Add {
@@ -32,6 +32,10 @@ data Add {
 
 data Import {
   replace: Bool,  // replace different designs that have these names
+}
+
+data Export {
+  rescue: Bool,  // print the designs that can still be read, and report how many are lost
 }
 
 data Search {
@@ -53,6 +57,7 @@ Options is cli.Cli { store as "STORE", command as "COMMAND" }
 
 Command is cli.Cli { import_sheet as "import" }
 Import is cli.Cli
+Export is cli.Cli
 
 Add is cli.Cli {
   size as "--size CM", style as "--style STYLE", subject as "--subject SUBJECT"
@@ -86,8 +91,9 @@ fn Search.query(self) -> Query {
   Query.new(conditions, @count)
 }
 
-fn run(folder: Path, command: Command) -> Text {
-  match command {
+// Returns the text to print, and any designs that a rescue had to leave out of it.
+fn run(folder: Path, command: Command) -> (Text, List<store.Loss>) {
+  output = match command {
     :init => commands.init(folder)
     :add(name, add) => {
       Add { size, style, subject, minutes, .. } = add
@@ -96,9 +102,12 @@ fn run(folder: Path, command: Command) -> Text {
     :remove(name) => commands.remove(folder, name)
     :search(options) => commands.find(folder, options.query(), options.explain)
     :import_sheet(file, options) => commands.import_sheet(folder, file.path(), options.replace)
-    :export => commands.export(folder)
+    :export(options) if options.rescue => return commands.rescue(folder)
+    :export(_) => commands.export(folder)
     :check => commands.check_store(folder)
   }
+
+  (output, [])
 }
 
 fn report(exit_code: u8, message: Str) -> u8 {
@@ -118,9 +127,20 @@ fn old_manifest_message(refusal: store.OldManifest) -> Text {
   "the manifest looks older than these files: {refusal.newer_files.join(", ")}. {advice}"
 }
 
+fn report_losses(losses: [store.Loss]) -> u8 {
+  for loss in losses {
+    count = loss.count.with_noun("design", "designs")
+    Log.line("flash: {system.unquoted_line("{loss.file} lost {count}: {loss.reason}")}")
+  }
+
+  if losses.size == 1 { return exit_file_trouble }
+  total = losses.sum(loss => loss.count)
+  report(exit_file_trouble, "{total.with_commas()} designs were lost in all")
+}
+
 fn main() -> u8 {
   options = cli.read<Options>("flash", reject_repeats: true) catch e { return cli.report(e) }
-  output = run(options.store.path(), options.command) catch e {
+  (output, losses) = run(options.store.path(), options.command) catch e {
     return match e {
       commands.Refusal(refusal) => report(exit_refused, refusal_message(refusal))
       spreadsheets.BadSheet(it) => report(exit_refused, "line {it.line}: {it.reason}")
@@ -138,5 +158,5 @@ fn main() -> u8 {
     return report(exit_file_trouble, "the output is incomplete: {e.unquoted()}")
   }
 
-  0
+  if losses.is_empty() { 0 } else { report_losses(losses) }
 }

@@ -9,6 +9,7 @@ const header = "name,size,style,subject,minutes\n"
 const add_koi = "book add Koi --size 12 --style japanese --subject animal/fish --minutes 180"
 const add_rose = "book add Rose --size 8 --style 'Old School' --subject flower --minutes 60"
 const add_wren = "book add Wren --size 5 --style dotwork --subject animal/bird --minutes 45"
+const rescue = "book export --rescue"
 const shrink_koi = "book add koi --size 9 --style japanese --subject animal/fish --minutes 120"
 
 // Runs a scene on a machine that has a store named "book", after these commands have succeeded.
@@ -156,6 +157,7 @@ table Sharer | command: Str {
   remove     | "book remove Koi"
   init       | "book init"
   export     | "book export"
+  rescue     | rescue
   search     | loose_search
 }
 
@@ -501,7 +503,7 @@ test "an old manifest is refused until the newer segments are moved out" with sc
 // Expects every command to name just these files, and to leave the whole folder as it is.
 fn expect_refusals(newer: [Text]) {
   before = copy_of_book()
-  for command in every_command() {
+  for command in every_command() + [rescue] {
     expect run_command(command, input: sheet) == old_manifest_failure(newer)
     expect copy_of_book() == before
   }
@@ -590,6 +592,92 @@ test "what two interrupted changes and a power cut leave still opens" with scena
 
     power_loss()
     expect run_command("book check").exit_code == 0
+  })
+}
+
+test "a rescue leaves out a replaced design, even if its new version is lost" with scenarios {
+  pond = "Pond pair,12,japanese/irezumi,animal/fish/koi,110\n"
+  brush = "Brush koi,10,japanese/sumi-e,animal/fish/koi,90\n"
+  swallow = "Sailor swallow,7,traditional/american,animal/bird/swallow,50\n"
+  new_brush = "--size 11 --style japanese/sumi-e --subject animal/fish/koi --minutes 95"
+  with_store([], () => {
+    expect run_command("book import -", input: header + pond + brush + swallow)
+      == CommandResult { stdout: "Saved 3 designs.\n" }
+    expect run_command("book add 'Brush koi' {new_brush} --replace")
+      == CommandResult { stdout: "Saved 1 design.\n" }
+    expect run_command(rescue) == CommandResult {
+      stdout: "{header}{pond}{swallow}Brush koi,11,japanese/sumi-e,animal/fish/koi,95\n",
+    }
+
+    write_file("book/2.segment", "oops")
+    expect run_command(rescue) == CommandResult {
+      ..failure(3, "book/2.segment lost 1 design: it's cut short"),
+      stdout: header + pond + swallow,
+    }
+
+    expect run_command("book export") == failure(3, "book/2.segment is damaged: it's cut short")
+
+    write_file("book/9.segment", "newer")
+    expect run_command("book remove 'Pond pair'") == old_manifest_failure(["9.segment"])
+    expect run_command(rescue) == old_manifest_failure(["9.segment"])
+    expect io.read_text("book/9.segment") == "newer"
+  })
+}
+
+test "a rescue names each file that lost designs, and alters none" with scenarios {
+  with_three_segments(() => {
+    remove_file("book/1.segment")
+    write_file("book/3.segment", "")
+    write_file("book/4.segment", "left by a crash")
+    before = copy_of_book()
+    rescued = run_command(rescue)
+    expect rescued == CommandResult {
+      exit_code: 3,
+      stdout: "{header}h,4,dotwork,animal/fish,30\ni,5,dotwork,animal/fish,30\n",
+      stderr: """
+        flash: book/1.segment lost 6 designs: no such file or folder
+        flash: book/3.segment lost 1 design: it's cut short
+        flash: 7 designs were lost in all
+
+        """,
+    }
+
+    expect copy_of_book() == before
+    expect run_command("new init").exit_code == 0
+    expect run_command("new import -", input: rescued.stdout).exit_code == 0
+    expect run_command("new export").stdout == rescued.stdout
+  })
+}
+
+test "damage to an index, which an export doesn't read, costs a rescue nothing" with scenarios {
+  path = "book/2.segment"
+  with_three_segments(() => {
+    whole = run_command("book export")
+    others = whole.stdout.lines().filter(line => line[..2] != "h," and line[..2] != "i,")
+    good = read_file_bytes(path) else panic("the store has this file")
+    for at in 0..good.size {
+      var flipped = copy good
+      flipped[at] ^= 1
+      for bad in [flipped, good[..at].list()] {
+        write_file(path, bad)
+        rescued = run_command(rescue)
+        if run_command("book export") == whole {
+          expect rescued == whole
+        } else {
+          expect rescued.exit_code == 3 and rescued.stdout.lines() == others
+          expect rescued.stderr.starts_with("flash: {path} lost 2 designs: ")
+        }
+      }
+    }
+  })
+}
+
+test "without a manifest, a rescue fails as an export does" with scenarios {
+  with_three_segments(() => {
+    write_file("book/manifest", "oops")
+    expect run_command(rescue) == failure(3, "book/manifest is damaged: it isn't a valid manifest")
+    remove_file("book/manifest")
+    expect run_command(rescue) == failure(3, "book/manifest is damaged: it's missing")
   })
 }
 

@@ -38,3 +38,13 @@ sort -n expected | awk 'NR <= 20 { print $1 }' | cmp - penalties
 # The store has some 20,000 pages, and a few designs take only a few of them.
 pages=$(search -n 5 --explain | awk 'NF == 0 { done = 1 } NR > 1 && !done { sum += $NF } END { print sum }')
 [ "$pages" -lt 500 ] || { echo "the search read $pages pages"; exit 1; }
+
+# A changed byte costs a rescue one page of designs, and it counts them.
+"$PROGRAM" book export --rescue | cmp - designs.csv
+printf '\377\377' | dd of=book/1.segment bs=1 seek=1000000 conv=notrunc 2> /dev/null
+code=0
+"$PROGRAM" book export --rescue > rescued.csv 2> err || code=$?
+lost=$((1000001 - $(wc -l < rescued.csv)))
+[ "$code" = 3 ] && [ "$lost" -lt 200 ] || { echo "exit code $code, with $lost lost"; exit 1; }
+grep -F "book/1.segment lost $lost designs" err
+[ "$(diff designs.csv rescued.csv | grep -c '^[<>]')" = "$lost" ]

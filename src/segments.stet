@@ -30,7 +30,7 @@ pub fn Summary.fill(self) -> merging.Fill {
 // Takes what's left of each row, and returns the live designs and how many more there should be.
 pub fn Summary.survivors(self, take found: List<Design?>) -> (List<Design>, Size) {
   require found.size == @rows
-  claim result.0.size + result.1 == @live_rows_before(@rows)
+  claim result.0.size + result.1 == @live_count()
   claim every design in result.0 {
     any row in 0..@rows { not @removed.has(row) and (old found)[row] == design }
   }
@@ -44,8 +44,8 @@ pub fn Summary.survivors(self, take found: List<Design?>) -> (List<Design>, Size
   (live, lost)
 }
 
-pub spec fn Summary.live_rows_before(self, end: Int) -> Int {
-  range_list(0, end).count(row => not @removed.has(row))
+pub spec fn Summary.live_count(self) -> Int {
+  range_list(0, @rows).count(row => not @removed.has(row))
 }
 
 fn Roots.index(self, field: Field) -> read trees.Link {

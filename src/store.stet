@@ -137,7 +137,7 @@ pub fn rescue(path: Path) -> Rescue {
   claim if succeeds {
     last read_manifest returned manifest
       and result.designs.size + result.losses.sum(loss => loss.count)
-        == manifest.segments.sum(summary => summary.live_rows_before(summary.rows))
+        == manifest.segments.sum(summary => summary.live_count())
   }
 
   claim never uses files except [files.read, io.Folder.lock]

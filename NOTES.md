@@ -5,6 +5,9 @@
   move the newer files out, but the store then reports that segment as missing. Its designs are in
   one of the files that were moved, which no command reads without the manifest that listed it. So
   only the whole backup makes the store work again.
+- **Should a rescue get more out of a segment that's cut among its designs?** Their checksums come
+  after them in the file, so such a cut leaves none of them vouched for, and all count as lost.
+  Saving the part before the cut would take a new file format, with a checksum in each page.
 
 ## Rules that must always hold
 1. A condition that I fixed is never loosened, and no other goes past the end of its ladder.

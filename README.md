@@ -29,7 +29,7 @@ penalty  name          size  style             subject               minutes  co
 | `import FILE` | Saves all the designs in a CSV file (`-` is standard input), or none. It has `--replace` too. |
 | `remove NAME` | Removes a design. |
 | `search` | Shows the `-n` cheapest designs, 5 by default. `--explain` lists each index read. |
-| `export` | Prints every design as CSV. |
+| `export` | Prints every design as CSV, or none if any can't be read. `--rescue` prints those that can. |
 | `check` | Reads every page, and compares the indexes with the designs. |
 
 The exit code is 0 for success, even if nothing is found, 1 for a change that's refused, 2 for a
@@ -69,6 +69,30 @@ a single `add` or `import` or some removals, it looks just like what a crash lea
 goes back to the manifest's time without a word: removed designs return, and the next change deletes
 or overwrites that one segment. It isn't named in a refusal either, so copy the whole folder before
 you move anything out of it.
+
+## Rescuing a damaged store
+
+    ./flash book export --rescue > rescued.csv
+    ./flash new-book init
+    ./flash new-book import rescued.csv
+
+A rescue prints every design that the checksums still vouch for, as `export` would, and alters no
+file. It goes on past a damaged page, a file that's cut short and a segment that's missing, and never
+prints a removed design or the old version of a replaced one. If no design is lost it exits with 0,
+even if an index is damaged. Otherwise it exits with 3, and says what's lost on standard error:
+
+```text
+flash: book/1.segment lost 6 designs: no such file or folder
+flash: book/3.segment lost 1 design: it's cut short
+flash: 7 designs were lost in all
+```
+
+- **It needs the manifest,** which has the top checksums and says which designs were removed. If
+  that's missing, damaged or refused as too old, a rescue fails as `export` does, and prints nothing.
+  An old manifest that can't be noticed gives the book as it was then.
+- **A page takes those below it with it,** since it holds their checksums. Most pages have just some
+  dozens of designs. But damage to the top page of a segment's designs loses them all, and so does a
+  cut anywhere among them, since that page comes last.
 
 ## How it works
 
@@ -121,6 +145,16 @@ takes the name of one that's in use.
 **Proved of reading the manifest** (`store.read_manifest`): it fails if the folder lists a segment
 that's too new. That every command then stops, names the files and alters nothing is only tested. So
 is that what a crash leaves isn't refused.
+
+**Proved of a rescue** (`store.rescue`):
+- The designs that it returns and those that it counts as lost add up to the number that the
+  manifest has in the book, without removed or replaced ones.
+- Of the rows that were read from a segment, it keeps none that the manifest lists as removed.
+- Once it has read the manifest, no damage or disk error makes it fail. It alters no file.
+
+That each design is read from the right row and is as it was saved, that none is given up while its
+checksums hold, and what's printed are only tested. The tests damage generated stores, and compare
+the rescue with looking up each design by itself.
 
 **Checked as it runs:** each design that's shown is tested against the ladders again, without its
 keys, and its concessions have to add up to its penalty. Every page is checked against its checksum

@@ -37,6 +37,8 @@ pub fn Summary.survivors(self, take found: List<Design?>) -> (List<Design>, Size
 
   var live = List<Design>(), lost: Size = 0
   for row, slot in take found {
+    invariant live.size + lost == range_list(0, row).count(done => not @removed.has(done))
+
     if @removed.has(row) { continue }
     if take slot is some(design) { live.push(design) } else { lost += 1 }
   }

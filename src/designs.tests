@@ -18,6 +18,17 @@ test "a category that a ladder couldn't name is refused" {
   expect parse_category("family/parent") == "family/parent"
 }
 
+test "each category of a list is tidied, and only the first of a repeat stays" {
+  expect parse_categories("Plant / Rose, object,plant/ROSE,plant") == "plant/rose,object,plant"
+  expect parse_categories("Weiß,b,WEISS,weiss") == "weiß,b"
+}
+
+test "each category of a list is checked" {
+  expect parse_categories(each(",", "a,", ",a", "a, ,b", "a,/b")) fails Problem.blank_part
+  expect parse_categories("a,b@2") fails Problem.ladder_mark
+  expect parse_categories("a, Any") fails Problem.ladder_word
+}
+
 test "names are compared without their case" { expect name_key("Été") == name_key("éTÉ") }
 
 // Every letter in Unicode that has a case, at the end of a word and in the middle of one.
@@ -47,8 +58,8 @@ test "a category has one key, in whatever case it's typed" {
     folded = unicode.name_key(word)
     for typed in [word, folded, unicode.lower(word)] {
       design = Design { ..koi(), style: "{typed} / {typed}", subject: typed }.normalized()
-      expect design.key(:style) == keys.of_path("{folded}/{folded}")
-      expect design.key(:subject) == keys.of_path(folded)
+      expect design.keys(:style) == [keys.of_path("{folded}/{folded}")]
+      expect design.keys(:subject) == [keys.of_path(folded)]
     }
   }
 }

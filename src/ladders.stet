@@ -4,7 +4,7 @@
 part ladders_rules
 
 import unicode
-import ./designs { Design, Field, folded }
+import ./designs { Design, Field, folded, folded_categories }
 import ./keys
 import ./widening { Penalties, Penalty }
 
@@ -121,13 +121,13 @@ pub fn Ladder.penalties(self) -> Penalties { @rungs.map(rung => rung.penalty) }
 // What a rung means. This looks at the design itself, and at no key.
 pub fn Rung.admits(self, field: Field, design: Design) -> Bool { @has(value_in(field, design)) }
 
-type Value = number(Int) | category(Text)
+type Value = number(Int) | categories(List<Text>)
 
 fn value_in(field: Field, design: Design) -> Value {
   match field {
     :size => :number(design.size)
-    :style => :category(folded(design.style))
-    :subject => :category(folded(design.subject))
+    :style => :categories(folded_categories(design.style))
+    :subject => :categories(folded_categories(design.subject))
     :minutes => :number(design.minutes)
   }
 }
@@ -136,7 +136,7 @@ fn Rung.has(self, value: Value) -> Bool {
   match (@values, value) {
     (:anything, _) => true
     (:numbers(span), :number(number)) => span.least <= number <= span.most
-    (:category(ancestor), :category(category)) => is_within(category, ancestor)
+    (:category(ancestor), :categories(all)) => all.any(category => is_within(category, ancestor))
     else => false
   }
 }

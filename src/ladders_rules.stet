@@ -18,10 +18,10 @@ pub spec fn Rung.suits(self, field: Field) -> Bool {
   }
 }
 
-// Whether the range has the keys of just those designs that the rung admits.
+// Whether the range has a key of just those designs that the rung admits.
 pub spec fn Rung.is_kept_in(self, range: keys.Range, field: Field) -> Bool {
   every design: Design {
-    if design.key(field) returns key { range.has(key) == @admits(field, design) }
+    if design.keys(field) returns _ { design.has_key_in(field, range) == @admits(field, design) }
   }
 }
 
@@ -30,8 +30,8 @@ pub proof fn is_kept_in_its_range(rung: Rung, field: Field) {
   claim rung.is_kept_in(rung.range(), field)
 
   prove every design: Design {
-    if rung.range() returns range and design.key(field) returns key {
-      range.has(key) == rung.admits(field, design)
+    if rung.range() returns range and design.keys(field) returns _ {
+      design.has_key_in(field, range) == rung.admits(field, design)
     }
   } by {
     range_has_just_what_is_admitted(rung, field, design)
@@ -40,7 +40,9 @@ pub proof fn is_kept_in_its_range(rung: Rung, field: Field) {
 
 proof fn range_has_just_what_is_admitted(rung: Rung, field: Field, design: Design) {
   require rung.suits(field)
-  claim rung.range().has(design.key(field)) == rung.admits(field, design)
+  claim if rung.range() returns range and design.keys(field) returns _ {
+    design.has_key_in(field, range) == rung.admits(field, design)
+  }
 
   // Each kind of rung has its lemma in keys_rules.stet.
   match rung.values {
@@ -50,20 +52,30 @@ proof fn range_has_just_what_is_admitted(rung: Rung, field: Field, design: Desig
       keys.has_just_its_numbers(span.least, span.most, design.minutes)
     }
     :category(ancestor) => {
-      keys.has_just_its_paths(ancestor, folded(design.style))
-      keys.has_just_its_paths(ancestor, folded(design.subject))
+      each_has_just_its_paths(ancestor, folded_categories(design.style))
+      each_has_just_its_paths(ancestor, folded_categories(design.subject))
     }
+  }
+}
+
+proof fn each_has_just_its_paths(ancestor: Str, paths: [Text]) {
+  claim every path in paths {
+    keys.paths_under(ancestor).has(keys.of_path(path)) == keys.is_under(path, ancestor)
+  } by {
+    keys.has_just_its_paths(ancestor, path)
   }
 }
 
 pub proof fn everything_has_every_design() {
   claim every field: Field, design: Design {
-    if design.key(field) returns key { keys.everything().has(key) }
+    if design.keys(field) returns all {
+      every key in all { keys.everything().has(key) }
+    }
   } by {
     everything_has_each_design(field, design)
   }
 }
 
 proof fn everything_has_each_design(field: Field, design: Design) {
-  claim keys.everything().has(design.key(field))
+  claim every key in design.keys(field) { keys.everything().has(key) }
 }

@@ -24,8 +24,8 @@ type Command =
 
 data Add {
   size: Amount,     // its longest side, in centimeters
-  style: Utf8,      // from general to particular, as in japanese/irezumi
-  subject: Utf8,    // from general to particular, as in animal/fish/koi
+  style: Utf8,      // from general to particular, as in japanese/irezumi, or a list with commas
+  subject: Utf8,    // from general to particular, as in animal/fish/koi, or a list with commas
   minutes: Amount,  // the sitting time
   replace: Bool,    // replace a different design that has this name
 }

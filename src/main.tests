@@ -61,7 +61,7 @@ test "a style or a subject keeps its spelling, and is found in any case" with sc
 
 test "a wrong command line or folder is reported" with scenarios {
   with_store([], () => {
-    expect run_command(add_koi.replace("japanese", "a,b"))
+    expect run_command(add_koi.replace("japanese", "a,b@1"))
       == failure(2, "a style or a subject can't have a comma or an @")
     expect run_command(add_koi.replace("12", "0")).exit_code == 2
     expect run_command("nowhere export") == failure(3, "nowhere: no such file or folder")
@@ -137,6 +137,73 @@ test "the README's example" with scenarios {
       run_command("book search {query} --subject animal/fish/koi,parent@1,parent@4").stdout
     expect table_text.lines()[1..].map(line => line[..21].trim()).join("; ")
       == "1  Pond pair; 2  Lucky carp; 2  Brush koi; 3  Ink goldfish"
+  })
+}
+
+const client_sheet = """
+  name,size,style,subject,minutes
+  Brush koi,10,japanese/sumi-e,animal/fish/koi,90
+  Ink goldfish,9,japanese/sumi-e,animal/fish/goldfish,70
+  Dragon gate,20,japanese/traditional,"myth/dragon, animal/fish/carp,Myth/Dragon",280
+  Dagger and rose,14,"traditional/american,blackwork","plant/rose,object/dagger",150
+  Pond pair,12,japanese/traditional,"animal/fish/goldfish,animal/fish/koi",110
+  Coiled dragon,11,japanese/traditional,myth/dragon,240
+
+  """
+
+// Runs a scene on a store in which some designs have several styles or subjects.
+fn with_client_book(scene: fn()) {
+  with_store([], () => {
+    expect run_command("book import -", input: client_sheet)
+      == CommandResult { stdout: "Saved 6 designs.\n" }
+    scene()
+  })
+}
+
+test "an export and a rescue show every style and subject, in order" with scenarios {
+  with_client_book(() => {
+    tidied = client_sheet.replace(" animal/fish/carp,Myth/Dragon", "animal/fish/carp")
+    expect run_command(each("book export", rescue)) == CommandResult { stdout: tidied }
+    expect run_command("book check").stdout == "The store is sound, and has 6 designs.\n"
+  })
+}
+
+test "changing the order of a design's subjects takes --replace" with scenarios {
+  add = "book add Pair --size 9 --style a --minutes 30 --subject"
+  with_store(["{add} b,c", "{add} 'B, c,b'"], () => {
+    expect run_command("{add} c,b")
+      == failure(1, `a different design is named "Pair" (--replace overwrites it)`)
+    expect run_command("{add} c,b, --replace")
+      == failure(2, "no part of a style or a subject can be blank")
+    expect run_command("{add} c,b --replace").exit_code == 0
+    expect run_command("book export").stdout == "{header}Pair,9,a,\"c,b\",30\n"
+  })
+}
+
+const koi_or_dragon = """
+  penalty  name           size  style                 subject                               minutes  conceded
+        0  Pond pair        12  japanese/traditional  animal/fish/goldfish,animal/fish/koi      110  nothing
+        0  Brush koi        10  japanese/sumi-e       animal/fish/koi                            90  nothing
+        1  Dragon gate      20  japanese/traditional  myth/dragon,animal/fish/carp              280  subject to animal/fish (+1)
+        1  Ink goldfish      9  japanese/sumi-e       animal/fish/goldfish                       70  subject to animal/fish (+1)
+        2  Coiled dragon    11  japanese/traditional  myth/dragon                               240  subject to myth/dragon (+2)
+  Found 5 of 6. No more fit, even with every concession.
+
+  """
+
+test "a design is shown once, though each of its subjects is an entry that's read" with scenarios {
+  with_client_book(() => {
+    reads = """
+      penalty  read                     already settled  new entries  new pages
+            0  subject animal/fish/koi                0            2          1
+            1  subject animal/fish                    2            3          0
+            2  subject myth/dragon                    4            2          0
+
+      """
+
+    expect run_command(
+      "book search --subject animal/fish/koi,parent@1,myth/dragon@2 -n 6 --explain"
+    ) == CommandResult { stdout: "{reads}\n{koi_or_dragon}" }
   })
 }
 

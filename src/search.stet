@@ -244,7 +244,7 @@ fn read_new_rows(
         every row: Row {
           rows.has(row)
             == (stored.get(row) is some(design)
-              and keys.times_covered(parts[..at], design.key(field)) > 0)
+              and any key in design.keys(field) { keys.times_covered(parts[..at], key) > 0 })
         }
       }
     }

@@ -16,7 +16,8 @@ table Category | path: Str         | parent: Str {
 
 type Small = Int where 1 <= it <= 4
 type Increase = Int where 0 <= it <= 3
-data Drawn { name: u8, size: Small, style: Category, subject: Category, minutes: Small }
+type Categories = List<Category> where 1 <= it.size <= 3
+data Drawn { name: u8, size: Small, style: Categories, subject: Categories, minutes: Small }
 type DrawnEdit = put(Drawn) | remove(u8)
 type Edit = put(Design) | remove(Text)
 
@@ -36,12 +37,14 @@ data DrawnRung {
 data ModelRung { typed: Text, label: Text, least: Int = 0, most: Int = 0, penalty: Int }
 data Condition { field: Field, rungs: List<ModelRung> }
 
+fn listed(all: [Category]) -> Text { Set.of(all).keys().map(it => it.path).join(",") }
+
 fn Drawn.design(self) -> Design {
   Design {
     name: "design {@name % 16}",
     size: @size,
-    style: @style.path,
-    subject: @subject.path,
+    style: listed(@style),
+    subject: listed(@subject),
     minutes: @minutes,
   }
 }
@@ -76,13 +79,24 @@ fn DrawnRung.after(self, previous: ModelRung?, field: Field, scale: Int) -> Mode
   ModelRung { typed, label: typed, least, most, penalty }
 }
 
-fn ModelRung.admits(self, field: Field, design: Design) -> Bool {
-  @label == "any" or match field {
-    :size => @least <= design.size <= @most
-    :minutes => @least <= design.minutes <= @most
-    :style => design.style == @label or design.style.starts_with("{@label}/")
-    :subject => design.subject == @label or design.subject.starts_with("{@label}/")
+// The design's number in this field, or each of its styles or subjects.
+fn values_of(design: Design, field: Field) -> List<Text> {
+  match field {
+    :size => ["{design.size}"]
+    :minutes => ["{design.minutes}"]
+    :style => design.style.split(',').map(path => "{path}")
+    :subject => design.subject.split(',').map(path => "{path}")
   }
+}
+
+fn ModelRung.admits_value(self, value: Str) -> Bool {
+  if @label == "any" { return true }
+  if value.to_int() is some(number) { return @least <= number <= @most }
+  value == @label or value.starts_with("{@label}/")
+}
+
+fn ModelRung.admits(self, field: Field, design: Design) -> Bool {
+  values_of(design, field).any(value => @admits_value(value))
 }
 
 fn condition(field: Field, drawn: [DrawnRung], scale: Int) -> Condition? {
@@ -155,8 +169,9 @@ fn check_search(saved: Map<Text, Design>, conditions: [Condition], wanted: Size)
   expect answer.reads.all(it => penalties.count(penalty => penalty < it.rung.penalty) < wanted)
   for Condition { field, rungs } in conditions {
     reads = answer.reads.filter(it => it.field == field)
+    values = saved.values().flat_map(design => values_of(design, field))
     expect reads.sum(it => it.entries)
-      == saved.count((_, design) => rungs[..reads.size].any(rung => rung.admits(field, design)))
+      == values.count(value => rungs[..reads.size].any(rung => rung.admits_value(value)))
   }
 }
 
@@ -172,6 +187,10 @@ test "a search agrees with trying every combination on every design" (
 
 fn pick<T: Copy>(edit rng: random.Rng, choices: [T]) -> T { choices[rng.below(choices.size)] }
 
+fn random_categories(edit rng: random.Rng) -> Text {
+  listed(List.filled_by(pick(edit rng, [1, 1, 2, 3]), _ => pick(edit rng, Category.all)))
+}
+
 // One in five is a removal, and a tenth of the numbers are the largest that there are.
 fn random_edit(edit rng: random.Rng) -> Edit {
   name = "design {rng.below(1500)}"
@@ -181,7 +200,7 @@ fn random_edit(edit rng: random.Rng) -> Edit {
     if rng.below(10) == 0 { Int.max_value() - rng.below(2) } else { 1 + rng.below(1100) }
   })
 
-  (style, subject) = (pick(edit rng, Category.all).path, pick(edit rng, Category.all).path)
+  (style, subject) = (random_categories(edit rng), random_categories(edit rng))
   :put(Design { name, size: numbers[0], style, subject, minutes: numbers[1] })
 }
 

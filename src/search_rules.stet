@@ -12,12 +12,12 @@ spec fn designs_hold(stored: Stored) -> Bool {
   every Snapshot.design(_, row) returned design { not stored.has(row) or stored.get(row) == design }
 }
 
-// Each read of an index so far returned the rows of just those designs whose key is in its range.
+// Each read of an index so far returned the rows of just the designs that have a key in its range.
 spec fn indexes_hold(stored: Stored) -> Bool {
   has_keys(stored)
     and every Snapshot.rows_in(_, field, range) returned rows {
       every row: Row {
-        rows.has(row) == (stored.get(row) is some(design) and range.has(design.key(field)))
+        rows.has(row) == (stored.get(row) is some(design) and design.has_key_in(field, range))
       }
     }
 }
@@ -25,7 +25,7 @@ spec fn indexes_hold(stored: Stored) -> Bool {
 // Each design's keys fit in memory, as they did when it was saved.
 spec fn has_keys(stored: Stored) -> Bool {
   every _, design in stored {
-    every field: Field { design.key(field) returns _ }
+    every field: Field { design.keys(field) returns _ }
   }
 }
 
@@ -89,11 +89,12 @@ spec fn is_described(found: Found, conditions: [Ladder]) -> Bool {
     and every ladder in conditions { ladder.first_admitting(found.design) is not none }
 }
 
-// A design's key is unread just if none of the rungs that were read admits it.
+// A design's keys are all unread just if none of the rungs that were read admits it.
 spec fn is_in_step(ladder: Ladder, progress: Progress, unread: keys.Unread) -> Bool {
   progress.penalties == ladder.penalties() and every design: Design {
-    if design.key(ladder.field) returns key {
-      unread.has(key) == (cost_within(ladder, progress.rungs_read, design) is none)
+    if design.keys(ladder.field) returns all {
+      (every key in all { unread.has(key) })
+        == (cost_within(ladder, progress.rungs_read, design) is none)
     }
   }
 }
@@ -119,8 +120,7 @@ spec fn are_new_rows(
   every row: Row {
     rows.has(row)
       == (stored.get(row) is some(design)
-        and range.has(design.key(field))
-        and unread.has(design.key(field)))
+        and any key in design.keys(field) { range.has(key) and unread.has(key) })
   }
 }
 

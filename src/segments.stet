@@ -89,17 +89,19 @@ fn design_entries(all: [Design]) -> List<trees.Entry> {
 }
 
 fn name_entries(all: [Design]) -> List<trees.Entry> {
-  index_entries(all, design => designs.name_key(design.name))
+  index_entries(all, design => [designs.name_key(design.name)])
 }
 
 fn field_entries(all: [Design], field: Field) -> List<trees.Entry> {
-  index_entries(all, design => design.key(field))
+  index_entries(all, design => design.keys(field))
 }
 
-fn index_entries(all: [Design], key_of: fn(Design) -> List<u8>) -> List<trees.Entry> {
+fn index_entries(all: [Design], keys_of: fn(Design) -> List<List<u8>>) -> List<trees.Entry> {
   var rows_by_key = Map<List<u8>, List<u8>>()
   for row, design in all {
-    leb128.put(edit rows_by_key.get_or_insert(key_of(design), []), u64(row))
+    for key in take keys_of(design) {
+      leb128.put(edit rows_by_key.get_or_insert(key, []), u64(row))
+    }
   }
 
   var entries = rows_by_key.map((key, rows) => trees.Entry { key, value: rows })
@@ -117,7 +119,7 @@ pub fn Segment.pages_read(self) -> Int { @reader.pages_read }
 
 pub fn Segment.remove(edit self, row: Size) { @summary.removed.add(row) }
 
-// Returns the rows whose field is in the range, apart from those that were removed.
+// Returns a row once for each of its keys that's in the range, unless it was removed.
 pub fn Segment.rows_in(edit self, field: Field, range: keys.Range) -> List<Size> {
   @live_rows_in(@summary.roots.index(field), range)
 }

@@ -97,7 +97,7 @@ pub fn Snapshot.designs(edit self) -> List<Design> {
   all
 }
 
-// Returns the rows whose field is in the range. They're numbered through all of the segments.
+// Returns a row once for each of its keys in the range. Rows are numbered through all the segments.
 pub fn Snapshot.rows_in(edit self, field: Field, range: keys.Range) -> List<Row> {
   var rows = List<Row>(), first_row = 0
   for edit segment in @segments {

@@ -262,7 +262,8 @@ table Word | text: Str {
 }
 
 type Few = Int where 1 <= it <= 4
-data Drawn { name: Name, size: Few, style: Word, subject: Word, minutes: Few, is_removed: Bool }
+type Words = List<Word> where 1 <= it.size <= 3
+data Drawn { name: Name, size: Few, style: Words, subject: Words, minutes: Few, is_removed: Bool }
 
 // A search cuts its ranges at the ends of any two rungs.
 fn range_ends(field: Field) -> List<List<u8>> {
@@ -275,7 +276,7 @@ fn range_ends(field: Field) -> List<List<u8>> {
 }
 
 // This is `snapshot_holds` in search_rules.stet, which the proofs of a search assume.
-test "each index has the rows of just the designs whose keys are in a range" (
+test "each index has the rows of just the designs that have a key in a range" (
   changes: List<List<Drawn>>,
   field: Field,
 ) {
@@ -293,10 +294,10 @@ test "each index has the rows of just the designs whose keys are in a range" (
           model[name] = Design {
             name,
             size: it.size,
-            style: it.style.text,
-            subject: it.subject.text,
+            style: it.style.map(word => word.text).join(","),
+            subject: it.subject.map(word => word.text).join(","),
             minutes: it.minutes,
-          }
+          }.normalized()
 
           pending.put(model[name])
         }
@@ -311,8 +312,9 @@ test "each index has the rows of just the designs whose keys are in a range" (
   for low in range_ends(field) {
     for high in range_ends(field) {
       range = keys.Range { low, high }
-      expect snapshot.rows_in(field, range).sorted()
-        == by_row.filter(((_, it)) => range.has(it.key(field))).map(((row, _)) => row)
+      expect snapshot.rows_in(field, range).sorted() == by_row.flat_map(
+        ((row, it)) => it.keys(field).filter(key => range.has(key)).map(_ => row)
+      )
     }
   }
 }

@@ -1,6 +1,7 @@
 // What each command does. Each returns the text to print.
 import io
-import ./designs { Design }
+import ./categories
+import ./designs { Design, Field }
 import ./reports
 import ./search { Query }
 import ./spreadsheets
@@ -63,6 +64,13 @@ pub fn find(folder: Path, query: Query, explains: Bool) -> Text {
   answer = search.run(edit snapshot, query)
   if not explains { return reports.results(answer) }
   "{reports.explanation(answer)}\n{reports.results(answer)}"
+}
+
+pub fn list_categories(folder: Path, field: Field) -> Text {
+  claim never uses files except [files.read, io.Folder.lock]
+
+  var snapshot = store.open(folder)
+  reports.tallies(field, categories.tally(edit snapshot, field))
 }
 
 pub fn check_store(folder: Path) -> Text {

@@ -31,6 +31,9 @@ pub fn numbers_between(least: Int, most: Int) -> Range {
 // The final slash keeps "cat" apart from "caterpillar".
 pub fn of_path(path: Str) -> List<u8> { concat([path, "/"]) }
 
+// Undoes `of_path`.
+pub fn to_path(key: [u8]) -> Str? { (try key.strip_suffix("/")).utf8() }
+
 // The path and all that are below it. '0' is the byte after '/'.
 pub fn paths_under(path: Str) -> Range { Range { low: of_path(path), high: concat([path, "0"]) } }
 

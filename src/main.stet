@@ -18,6 +18,8 @@ type Command =
   | add(name: Utf8, Add)                        // save a design
   | remove(name: Text)                          // remove a design
   | search(Search)                              // find the designs that concede the least
+  | styles                                      // list the styles in use, and count their designs
+  | subjects                                    // list the subjects in use, and count their designs
   | import_sheet(file: cli.FileOrDash, Import)  // save every design in a CSV file, or none of them
   | export(Export)                              // print every design as CSV
   | check                                       // read the whole store, and report any damage
@@ -101,6 +103,8 @@ fn run(folder: Path, command: Command) -> (Text, List<store.Loss>) {
     }
     :remove(name) => commands.remove(folder, name)
     :search(options) => commands.find(folder, options.query(), options.explain)
+    :styles => commands.list_categories(folder, :style)
+    :subjects => commands.list_categories(folder, :subject)
     :import_sheet(file, options) => commands.import_sheet(folder, file.path(), options.replace)
     :export(options) if options.rescue => return commands.rescue(folder)
     :export(_) => commands.export(folder)

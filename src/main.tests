@@ -207,6 +207,51 @@ test "a design is shown once, though each of its subjects is an entry that's rea
   })
 }
 
+test "subjects and styles list the categories in use, and alter nothing" with scenarios {
+  with_client_book(() => {
+    before = copy_of_book()
+    expect run_command("book subjects") == CommandResult {
+      stdout: """
+        designs  subject
+              4  animal
+              4  animal/fish
+              1  animal/fish/carp
+              2  animal/fish/goldfish
+              2  animal/fish/koi
+              2  myth
+              2  myth/dragon
+              1  object
+              1  object/dagger
+              1  plant
+              1  plant/rose
+
+        """,
+    }
+
+    expect run_command("book styles") == CommandResult {
+      stdout: """
+        designs  style
+              1  blackwork
+              5  japanese
+              2  japanese/sumi-e
+              3  japanese/traditional
+              1  traditional
+              1  traditional/american
+
+        """,
+    }
+
+    expect copy_of_book() == before
+  })
+}
+
+test "an empty book has only the header of its categories" with scenarios {
+  with_store([], () => {
+    expect run_command("book subjects") == CommandResult { stdout: "designs  subject\n" }
+    expect run_command("book styles") == CommandResult { stdout: "designs  style\n" }
+  })
+}
+
 test "a wrong query is reported" with scenarios {
   with_store([], () => {
     expect run_command("book search")
@@ -383,7 +428,8 @@ test "check reports a change to any byte, and no command gives a wrong answer" w
   path = each("book/manifest", "book/1.segment")
   with_store([add_koi], () => {
     expect run_command("book check").stdout == "The store is sound, and has 1 design.\n"
-    right_answers = [loose_search, "book export"].map(command => (command, run_command(command)))
+    readers = [loose_search, "book export", "book styles", "book subjects"]
+    right_answers = readers.map(command => (command, run_command(command)))
     good = read_file_bytes(path) else panic("the store has this file")
     for at in 0..good.size {
       var bad = copy good
@@ -506,7 +552,7 @@ test "every command reports the loss of any one file" with scenarios {
   with_three_segments(() => {
     remove_file(path)
     commands_to_try = every_command()
-    expect commands_to_try.size >= 7
+    expect commands_to_try.size >= 9
     for command in commands_to_try {
       expect run_command(command, input: sheet) == failure(3, "{path}{reason}")
     }

@@ -1,5 +1,7 @@
-// Shows a search's answer to the artist.
+// Shows the artist a search's answer, or the categories in the book.
 import unicode
+import ./categories { Tally }
+import ./designs { Field }
 import ./search { Answer, Found }
 
 pub fn results(answer: Answer) -> Text {
@@ -51,4 +53,10 @@ pub fn explanation(answer: Answer) -> Text {
   }
 
   unicode.format_table(rows, [:right, :left, :right, :right, :right])
+}
+
+pub fn tallies(field: Field, all: [Tally]) -> Text {
+  var rows: List<List<Text>> = [["designs", field.name]]
+  for it in all { rows.push(["{it.designs}", it.path]) }
+  unicode.format_table(rows, [:right, :left])
 }

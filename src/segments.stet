@@ -130,16 +130,28 @@ pub fn Segment.row_named(edit self, name_key: [u8]) -> Size? {
 
 fn Segment.live_rows_in(edit self, index: trees.Link, range: keys.Range) -> List<Size> {
   var rows = List<Size>()
-  @reader.scan(index, range, entry => {
-    var at = 0
-    while at < entry.value.size {
-      row = leb128.read(entry.value, edit at) else fail damaged(@file, "a row number is cut short")
-      if row >= u64(@summary.rows) { fail damaged(@file, "an index has a row that doesn't exist") }
-      if not @summary.removed.has(Int(row)) { rows.push(Size(row)) }
-    }
-  })
-
+  @reader.scan(index, range, entry => push_live_rows(edit rows, entry, @summary, @file))
   rows
+}
+
+// Visits each folded category in the style or subject index that still has rows, with those rows.
+pub fn Segment.each_category(edit self, field: Field, visit: fn(Str, [Size])) {
+  var rows = List<Size>()
+  @reader.scan(@summary.roots.index(field), keys.everything(), entry => {
+    category = keys.to_path(entry.key) else fail damaged(@file, "a key isn't a category")
+    rows.clear()
+    push_live_rows(edit rows, entry, @summary, @file)
+    if not rows.is_empty() { visit(category, rows) }
+  })
+}
+
+fn push_live_rows(edit rows: List<Size>, entry: trees.Entry, summary: Summary, file: Str) {
+  var at = 0
+  while at < entry.value.size {
+    row = leb128.read(entry.value, edit at) else fail damaged(file, "a row number is cut short")
+    if row >= u64(summary.rows) { fail damaged(file, "an index has a row that doesn't exist") }
+    if not summary.removed.has(Int(row)) { rows.push(Size(row)) }
+  }
 }
 
 pub fn Segment.design(edit self, row: Size) -> Design {

@@ -118,6 +118,16 @@ test "an index entry that names no row is reported" {
     and damage == damaged("1.segment", reason)
 }
 
+test "a key that isn't a category is reported" {
+  key = each(keys.of_number(8), [0x80, '/'])
+  var (segment, forged) = with_forged_tree([trees.Entry { key, value: [0] }])
+  segment.summary.roots.style = forged
+  expect segment.each_category(:style, (_, _) => {}) fails trees.Damaged {
+    reason: "a key isn't a category",
+    ..,
+  }
+}
+
 test "a design that's missing or garbled is reported" {
   var (segment, forged) = with_forged_tree([trees.Entry { key: keys.of_number(0), value: [0xff] }])
   segment.summary.roots.designs = forged

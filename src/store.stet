@@ -108,6 +108,19 @@ pub fn Snapshot.rows_in(edit self, field: Field, range: keys.Range) -> List<Row>
   rows
 }
 
+// Visits each folded style or subject that a design has, with its rows. One that several segments
+// have is visited for each of them.
+pub fn Snapshot.each_category(edit self, field: Field, visit: fn(Str, [Row])) {
+  var first_row = 0
+  for edit segment in @segments {
+    segment.each_category(field, (category, rows) => {
+      visit(category, rows.map(row => Row(first_row + row)))
+    })
+
+    first_row += segment.summary.rows
+  }
+}
+
 pub fn Snapshot.design(edit self, row: Row) -> Design {
   var first_row = 0
   for edit segment in @segments {

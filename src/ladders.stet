@@ -67,7 +67,7 @@ fn parse_rung(field: Field, typed: Str, earlier: [Rung]) -> Rung {
     :style | :subject => if word == "parent" {
       parent_rung(earlier, penalty)
     } else {
-      category_rung(designs.parse_category(values), penalty)
+      category_rung(designs.parse_category(unicode.trim(values).trim_prefix("/")), penalty)
     }
   }
 }

@@ -22,6 +22,13 @@ test "parent climbs from the rung before it" {
     == "animal/fish/koi@0 animal/fish@1 animal@3 any@9"
 }
 
+test "a whole path may begin with one slash, which isn't shown" {
+  expect summary(:style, "/Traditional, / japanese/sumi-e@1,parent@2")
+    == "traditional@0 japanese/sumi-e@1 japanese@2"
+  expect reason(:style, each("/", "//a", "/a/")) == designs.Problem.blank_part.message
+  expect reason(:style, each("/any", "a,/parent@1")) == designs.Problem.ladder_word.message
+}
+
 test "a design is admitted by the first rung that has it" {
   ladder = parse(:size, "8..10,11..14@1,5..20@3")
   design = Design { name: "Koi", size: 9, style: "japanese", subject: "fish", minutes: 90 }

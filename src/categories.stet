@@ -1,6 +1,7 @@
 // Finds the styles or subjects that are in use: those that a design in the book has, or has one
 // below. The index says which they are, but its keys are folded, so the designs give the spelling.
 import ./designs { Field, folded }
+import ./ladders { Meanings, Word }
 import ./store { Snapshot }
 import ./widening { Row }
 
@@ -25,6 +26,43 @@ pub fn tally(edit snapshot: Snapshot, field: Field) -> List<Tally> {
     Tally { path: spell(edit snapshot, field, path, rows[0], edit spellings), designs: rows.size }
   })
 }
+
+// Reads a field's index once for all of its words, and not at all if it has none.
+pub fn look_up(edit snapshot: Snapshot, words: [Word]) -> Meanings {
+  claim if words.is_empty() {
+    Snapshot.each_category never called and Snapshot.design never called
+  }
+
+  var meanings = Meanings()
+  for field, of_field in words.group_by(word => word.field) {
+    found = ending_with(edit snapshot, field, Set.of(of_field.map(word => folded(word.text))))
+    for word in of_field { meanings[word] = found.get(folded(word.text)) else [] }
+  }
+
+  meanings
+}
+
+// Returns the categories in use that end with each of these folded parts.
+fn ending_with(edit snapshot: Snapshot, field: Field, parts: Set<Text>) -> Map<Text, List<Text>> {
+  var row_by_path = Map<Text, Row>()
+  snapshot.each_category(
+    field,
+    (category, rows) => for path in lineage(category) {
+      if parts.has(last_part(path)) { _ = row_by_path.get_or_insert(path, rows[0]) }
+    },
+  )
+
+  var found = Map<Text, List<Text>>(), spellings = Map<Text, Text>()
+  for path in sorted_by_parts(row_by_path.keys()) {
+    row = row_by_path.get(path) else panic("it's one of the keys")
+    spelling = spell(edit snapshot, field, path, row, edit spellings)
+    found.get_or_insert(last_part(path), []).push(spelling)
+  }
+
+  found
+}
+
+fn last_part(path: Str) -> Str { path.cut_last('/').1 else path }
 
 // For "animal/fish/koi", this returns "animal", "animal/fish" and "animal/fish/koi".
 fn lineage(category: Str) -> List<Str> {

@@ -91,3 +91,21 @@ test "folding a category folds each path above it" (top: Text, below: Text) {
   expect lineage(folded(category)).map(path => "{path}")
     == lineage(category).map(path => folded(path))
 }
+
+test "a word means the categories in use that end with it, in its own field" (
+  batches: List<List<Edit>>,
+  asked: List<Part>,
+) {
+  field = each(Field.style, Field.subject)
+  book = fill_store(batches, field)
+  var snapshot = store.open("book")
+  words = Field.all[1..3].flat_map(it => asked.map(part => Word { field: it, text: part.spelling }))
+  meanings = look_up(edit snapshot, words)
+  expect Set.of(meanings.keys()) == Set.of(words)
+  for part in asked {
+    paths = meanings.get(Word { field, text: part.spelling }) else panic("it was asked for")
+    expected = in_use(book).filter(category => category.last() == part.same_as)
+    expect paths.size == expected.size
+    for at, category in expected { expect is_spelling_in_use(paths[at], category, book) }
+  }
+}

@@ -1,7 +1,9 @@
 // What each command does. Each returns the text to print.
 import io
+import system
 import ./categories
 import ./designs { Design, Field }
+import ./ladders { Draft }
 import ./reports
 import ./search { Query }
 import ./spreadsheets
@@ -59,9 +61,28 @@ pub fn rescue(folder: Path) -> (Text, List<store.Loss>) {
   (spreadsheets.write(rescued.designs), rescued.losses)
 }
 
-pub fn find(folder: Path, query: Query, explains: Bool) -> Text {
+pub fn find(folder: Path, drafts: [Draft], wanted: Int, explains: Bool) -> Text {
+  // What's searched for is the typed ladders, resolved by what their words were found to mean.
+  claim before ladders.resolve(resolved, meanings) {
+    resolved == drafts and last categories.look_up returned found and meanings == found
+  }
+
+  claim before search.run(_, query) {
+    last ladders.resolve returned conditions and query.ladders == conditions
+  }
+
+  // A wrong command line is reported ahead of any trouble with the store.
+  search.check_penalties(drafts.map(draft => draft.penalties()))
+
   var snapshot = store.open(folder)
-  answer = search.run(edit snapshot, query)
+  meanings = categories.look_up(edit snapshot, drafts.flat_map(draft => draft.words()))
+  for word, paths in meanings {
+    if paths.is_empty() {
+      Log.line("flash: no design has the {word.field} \"{system.unquoted_line(word.text)}\"")
+    }
+  }
+
+  answer = search.run(edit snapshot, Query.new(ladders.resolve(drafts, meanings), wanted))
   if not explains { return reports.results(answer) }
   "{reports.explanation(answer)}\n{reports.results(answer)}"
 }

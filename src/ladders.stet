@@ -1,7 +1,7 @@
 // Reads the conditions of a query. Each is a ladder of rungs with commas between them, such as
 // "8..10,6..12@1,any@5". The first rung is what the artist wants, and each later one admits more at
 // the penalty after its @. A condition with only one rung is fixed.
-part ladders_rules
+part ladders_rules, ladders_words
 
 import unicode
 import ./designs { Design, Field, folded, folded_categories }
@@ -27,10 +27,10 @@ pub table Mistake | message: Str {
   falling_penalty | "a rung can't cost less than the one before it"
 }
 
-pub fn parse(field: Field, text: Str) -> Ladder {
+pub fn parse(field: Field, text: Str) -> Draft {
   claim if succeeds { result.field == field }
 
-  var rungs = List<Rung>()
+  var rungs = List<DraftRung>()
   for typed in text.split(',') {
     rung = parse_rung(field, typed, rungs) catch e {
       reason = match e {
@@ -44,35 +44,42 @@ pub fn parse(field: Field, text: Str) -> Ladder {
     rungs.push(rung)
   }
 
-  Ladder { field, rungs }
+  Draft { field, rungs }
 }
 
-fn parse_rung(field: Field, typed: Str, earlier: [Rung]) -> Rung {
+fn parse_rung(field: Field, typed: Str, earlier: [DraftRung]) -> DraftRung {
   claim if succeeds { result.suits(field) }
   claim if succeeds {
     if earlier.last() is some(previous) {
-      previous.penalty <= result.penalty
+      previous.penalty() <= result.penalty()
     } else {
-      result.penalty == 0
+      result.penalty() == 0 and result is not :above_word(_, _)
     }
   }
 
   (values, price) = typed.cut('@')
   penalty = parse_penalty(price, earlier)
   word = unicode.name_key(values)
-  if word == "any" { return any_rung(penalty) }
+  if word == "any" { return :known(any_rung(penalty)) }
 
   match field {
-    :size | :minutes => Rung { label: word, values: :numbers(parse_numbers(word)), penalty }
+    :size | :minutes => :known(Rung { label: word, values: :numbers(parse_numbers(word)), penalty })
     :style | :subject => if word == "parent" {
-      parent_rung(earlier, penalty)
+      child = earlier.last() else fail Mistake.no_parent
+      :known(rung) = child else return :above_word(typed, penalty)
+      :known(parent_rung(rung, penalty) else fail Mistake.no_parent)
     } else {
-      category_rung(designs.parse_category(unicode.trim(values).trim_prefix("/")), penalty)
+      category = designs.parse_category(unicode.trim(values).trim_prefix("/"))
+      if values.has('/') {
+        :known(category_rung(category, penalty))
+      } else {
+        :word(category, penalty)
+      }
     }
   }
 }
 
-fn parse_penalty(price: Str?, earlier: [Rung]) -> Penalty {
+fn parse_penalty(price: Str?, earlier: [DraftRung]) -> Penalty {
   previous = earlier.last() else {
     if price is not none { fail Mistake.first_not_free }
     return 0
@@ -80,7 +87,7 @@ fn parse_penalty(price: Str?, earlier: [Rung]) -> Penalty {
 
   digits = price else fail Mistake.no_penalty
   penalty = whole_number(digits) else fail Mistake.bad_penalty
-  if penalty < previous.penalty { fail Mistake.falling_penalty }
+  if penalty < previous.penalty() { fail Mistake.falling_penalty }
   penalty
 }
 
@@ -108,10 +115,9 @@ fn category_rung(category: Str, penalty: Penalty) -> Rung {
   Rung { label: category, values: :category(folded(category)), penalty }
 }
 
-// The parent of a top category, such as "animal", is everything.
-fn parent_rung(earlier: [Rung], penalty: Penalty) -> Rung {
-  child = earlier.last() else fail Mistake.no_parent
-  if child.label == "any" { fail Mistake.no_parent }
+// The parent of a top category, such as "animal", is everything, which has none.
+fn parent_rung(child: Rung, penalty: Penalty) -> Rung? {
+  if child.label == "any" { return none }
   (parent, some(_)) = child.label.cut_last('/') else return any_rung(penalty)
   category_rung(parent, penalty)
 }

@@ -18,6 +18,40 @@ pub spec fn Rung.suits(self, field: Field) -> Bool {
   }
 }
 
+// The same holds of a draft, whatever its words turn out to stand for.
+spec fn can_be_draft(field: Field, rungs: [DraftRung]) -> Bool {
+  (rungs.is_empty() or (rungs[0].penalty() == 0 and rungs[0] is not :above_word(_, _)))
+    and (every i in 0..rungs.size {
+      every j in 0..i { rungs[j].penalty() <= rungs[i].penalty() }
+    })
+    and every rung in rungs { rung.suits(field) }
+}
+
+spec fn DraftRung.suits(self, field: Field) -> Bool {
+  if self is :known(rung) { rung.suits(field) } else { field is :style | :subject }
+}
+
+spec fn Draft.is_resolved_as(self, ladder: Ladder, meanings: Meanings) -> Bool {
+  ladder.field == @field
+    and ladder.rungs.size == @rungs.size
+    and every at in 0..@rungs.size { @is_resolved_at(at, ladder.rungs, meanings) }
+}
+
+// A word's rung is the one that its path gives. That holds for every path that it could stand for,
+// so none was picked over another. A `parent` climbs from there, as it does from a typed path.
+spec fn Draft.is_resolved_at(self, at: Int, rungs: [Rung], meanings: Meanings) -> Bool {
+  match @rungs[at] {
+    :known(rung) => rungs[at] == rung
+    :word(text, penalty) => if meanings.get(Word { field: @field, text }) is some(paths)
+        and paths.size > 0 {
+      every path in paths { rungs[at] == category_rung(path, penalty) }
+    } else {
+      rungs[at] == category_rung(text, penalty)
+    }
+    :above_word(_, penalty) => at > 0 and parent_rung(rungs[at - 1], penalty) == rungs[at]
+  }
+}
+
 // Whether the range has a key of just those designs that the rung admits.
 pub spec fn Rung.is_kept_in(self, range: keys.Range, field: Field) -> Bool {
   every design: Design {

@@ -5,7 +5,7 @@ import system
 import ./commands
 import ./designs { Amount, Design, Field }
 import ./ladders
-import ./search { Query }
+import ./search
 import ./spreadsheets
 import ./store
 import ./trees
@@ -43,7 +43,7 @@ data Export {
 data Search {
   size: Utf8?,       // centimeters, as in 8..10,6..12@1,any@5
   style: Utf8?,      // as in japanese/irezumi,parent@2
-  subject: Utf8?,    // as in animal/fish/koi,parent@1,myth/dragon@3
+  subject: Utf8?,    // as in koi,parent@1,myth/dragon@3
   minutes: Utf8?,    // as in ..120, which is fixed, since it has one rung
   count: Count = 5,  // how many designs to show
   explain: Bool,     // list the index reads too
@@ -77,8 +77,8 @@ const exit_refused: u8 = 1
 const exit_bad_usage: u8 = 2
 const exit_file_trouble: u8 = 3
 
-fn Search.query(self) -> Query {
-  var conditions = List<ladders.Ladder>()
+fn Search.drafts(self) -> List<ladders.Draft> {
+  var conditions = List<ladders.Draft>()
   for field in Field.all {
     typed = match field {
       :size => @size
@@ -90,7 +90,7 @@ fn Search.query(self) -> Query {
     if typed is some(text) { conditions.push(ladders.parse(field, text)) }
   }
 
-  Query.new(conditions, @count)
+  conditions
 }
 
 // Returns the text to print, and any designs that a rescue had to leave out of it.
@@ -102,7 +102,7 @@ fn run(folder: Path, command: Command) -> (Text, List<store.Loss>) {
       commands.add(folder, Design { name, size, style, subject, minutes }, add.replace)
     }
     :remove(name) => commands.remove(folder, name)
-    :search(options) => commands.find(folder, options.query(), options.explain)
+    :search(options) => commands.find(folder, options.drafts(), options.count, options.explain)
     :styles => commands.list_categories(folder, :style)
     :subjects => commands.list_categories(folder, :subject)
     :import_sheet(file, options) => commands.import_sheet(folder, file.path(), options.replace)
@@ -131,6 +131,16 @@ fn old_manifest_message(refusal: store.OldManifest) -> Text {
   "the manifest looks older than these files: {refusal.newer_files.join(", ")}. {advice}"
 }
 
+// Without its leading slash, a top category would be read as the word again.
+fn report_ambiguity(refusal: ladders.Ambiguous) -> u8 {
+  for word, paths in refusal.meanings {
+    lines = paths.map(path => if path.has('/') { "  {path}" } else { "  /{path}" }).join("\n")
+    io.print_error("flash: the {word.field} \"{word.text}\" could be any of these:\n{lines}")
+  }
+
+  exit_refused
+}
+
 fn report_losses(losses: [store.Loss]) -> u8 {
   for loss in losses {
     count = loss.count.with_noun("design", "designs")
@@ -150,6 +160,7 @@ fn main() -> u8 {
       spreadsheets.BadSheet(it) => report(exit_refused, "line {it.line}: {it.reason}")
       designs.Problem(problem) => report(exit_bad_usage, problem.message)
       ladders.BadLadder(it) => report(exit_bad_usage, "--{it.field} \"{it.rung}\": {it.reason}")
+      ladders.Ambiguous(it) => report_ambiguity(it)
       search.BadQuery(it) => report(exit_bad_usage, it.message)
       store.NoStore(it) => report(exit_file_trouble, "{it.folder} isn't a store (init makes one)")
       store.OldManifest(it) => report(exit_file_trouble, old_manifest_message(it))

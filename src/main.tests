@@ -89,6 +89,8 @@ test "an import saves every design or none" with scenarios {
 
 const loose_search = "book search --size 8..10,4..12@1 --subject animal/fish/koi,parent@1,any@4"
 
+const word_search = "book search --subject fish,parent@1"
+
 test "a search says what each design concedes" with scenarios {
   with_store([add_koi, add_rose, add_wren], () => {
     expect run_command(loose_search) == CommandResult {
@@ -249,6 +251,109 @@ test "an empty book has only the header of its categories" with scenarios {
   with_store([], () => {
     expect run_command("book subjects") == CommandResult { stdout: "designs  subject\n" }
     expect run_command("book styles") == CommandResult { stdout: "designs  style\n" }
+  })
+}
+
+test "a word is searched for as its whole path" with scenarios {
+  with_client_book(() => {
+    expect run_command("book search --subject Koi,parent@1,dragon@2 -n 6")
+      == CommandResult { stdout: koi_or_dragon }
+    expect run_command("book search --style sumi-e,/traditional@3 --subject dagger,dragon@1 -n 2")
+      == CommandResult {
+        stdout: """
+          penalty  name             size  style                           subject                   minutes  conceded
+                3  Dagger and rose    14  traditional/american,blackwork  plant/rose,object/dagger      150  style to traditional (+3)
+          Found 1 of 2. No more fit, even with every concession.
+
+          """,
+      }
+  })
+}
+
+table Typed  | as_word: Str | as_path: Str {
+  koi        | "Koi"        | "animal/fish/koi"
+  fish       | "fish"       | "animal/fish"
+  animal     | "animal"     | "/animal"
+  dragon     | "dragon"     | "myth/dragon"
+  white      | "WEISS"      | "ink/weiß"
+  rose       | "plant/rose" | "plant/rose"
+  parent     | "parent"     | "parent"
+  everything | "any"        | "any"
+}
+
+test "words give just what their paths do, with the same reads and the same mistakes" (
+  rungs: List<Typed>,
+  count: u8,
+) with scenarios {
+  var as_words = List<Text>(), as_paths = List<Text>()
+  for at, rung in rungs {
+    price = if at == 0 { "" } else { "@{at / 2}" }
+    as_words.push(rung.as_word + price)
+    as_paths.push(rung.as_path + price)
+  }
+
+  with_client_book(() => {
+    expect run_command(add_koi.replace("animal/fish", "Ink/Weiß/dots")).exit_code == 0
+    search = "book search --explain -n {1 + count % 8} --size ..12,any@1 --subject"
+    by_words = run_command("{search} '{as_words.join(",")}'")
+    by_paths = run_command("{search} '{as_paths.join(",")}'")
+    expect by_words.exit_code == by_paths.exit_code and by_words.stdout == by_paths.stdout
+
+    // If two rungs are wrong, the one that's named is the first that can be told without the store.
+    expect by_words.stderr.cut_last(':').1 == by_paths.stderr.cut_last(':').1
+  })
+}
+
+const two_traditionals = """
+  flash: the style "traditional" could be any of these:
+    japanese/traditional
+    /traditional
+
+  """
+
+test "an ambiguous word is refused, even on a rung that wouldn't be reached" with scenarios {
+  with_client_book(() => {
+    expect run_command("book search --style sumi-e,traditional@3 -n 1")
+      == CommandResult { exit_code: 1, stderr: two_traditionals }
+
+    expect run_command(add_koi.replace("animal/fish", "fish")).exit_code == 0
+    fish = "flash: the subject \"fish\" could be any of these:\n  animal/fish\n  /fish\n"
+    expect run_command("book search --style traditional --subject fish,FISH@1 --explain")
+      == CommandResult { exit_code: 1, stderr: two_traditionals + fish }
+  })
+}
+
+test "a word that no design has is named, and the search goes on" with scenarios {
+  with_client_book(() => {
+    unknown = "flash: no design has the subject \"kio\"\n"
+    expect run_command("book search --subject kio,rose@2 --style blackwork -n 1") == CommandResult {
+      stderr: unknown,
+      stdout: """
+        penalty  name             size  style                           subject                   minutes  conceded
+              2  Dagger and rose    14  traditional/american,blackwork  plant/rose,object/dagger      150  subject to plant/rose (+2)
+
+        """,
+    }
+
+    expect run_command("book search --subject /kio").stderr == ""
+    expect run_command("book search --subject kio,parent@1,parent@2") == CommandResult {
+      exit_code: 2,
+      stderr: "{unknown}flash: --subject \"parent@2\": the rung before it has no parent\n",
+    }
+  })
+}
+
+test "a wrong query is reported before the store is opened, even if it has a word" with scenarios {
+  with_store([], () => {
+    for options in [
+      "",
+      "--subject koi,parent",
+      "--subject koi,any@1,parent@2",
+      "--subject koi,/fish@1,parent@2,parent@3",
+      "--subject koi,parent@9223372036854775807 --size 1,2@1",
+    ] {
+      expect run_command("nowhere search {options}").exit_code == 2
+    }
   })
 }
 
@@ -428,7 +533,7 @@ test "check reports a change to any byte, and no command gives a wrong answer" w
   path = each("book/manifest", "book/1.segment")
   with_store([add_koi], () => {
     expect run_command("book check").stdout == "The store is sound, and has 1 design.\n"
-    readers = [loose_search, "book export", "book styles", "book subjects"]
+    readers = [loose_search, word_search, "book export", "book styles", "book subjects"]
     right_answers = readers.map(command => (command, run_command(command)))
     good = read_file_bytes(path) else panic("the store has this file")
     for at in 0..good.size {

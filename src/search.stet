@@ -6,9 +6,9 @@ import ./designs { Design, Field }
 import ./keys
 import ./ladders { Ladder, Rung }
 import ./store { Snapshot }
-import ./widening { Match, Penalty, Progress, Row, Widening }
+import ./widening { Match, Penalties, Penalty, Progress, Row, Widening }
 
-pub type Query { ladders: List<Ladder>, wanted: Int }
+pub type Query { pub readonly ladders: List<Ladder>, wanted: Int }
   claim @ladders.size > 0 and has_each_field_once(@ladders)
 
 pub table BadQuery  | message: Str {
@@ -20,12 +20,16 @@ pub fn Query.new(take conditions: List<Ladder>, wanted: Int) -> Query {
   require has_each_field_once(conditions)
   claim if succeeds { result.ladders == old conditions and result.wanted == wanted }
 
+  check_penalties(conditions.map(ladder => ladder.penalties()))
+  Query { ladders: conditions, wanted }
+}
+
+// Fails if ladders with these penalties can't be a query, whatever their rungs admit.
+pub fn check_penalties(conditions: [Penalties]) {
   if conditions.is_empty() { fail BadQuery.no_condition }
 
-  dearest = conditions.sum(ladder => i128(ladder.rungs[ladder.rungs.size - 1].penalty))
+  dearest = conditions.sum(penalties => i128(penalties[penalties.size - 1]))
   if dearest > Int.max_value() { fail BadQuery.penalty_too_large }
-
-  Query { ladders: conditions, wanted }
 }
 
 fn has_each_field_once(conditions: [Ladder]) -> Bool {

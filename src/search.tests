@@ -107,9 +107,14 @@ fn condition(field: Field, drawn: [DrawnRung], scale: Int) -> Condition? {
   Condition { field, rungs }
 }
 
+// With no meanings, a word is a top category, as it is in the model.
+fn ladder_of(field: Field, text: Str) -> Ladder {
+  ladders.resolve([ladders.parse(field, text)], Map())[0]
+}
+
 fn Condition.ladder(self) -> Ladder {
   looser = @rungs[1..].map(rung => ",{rung.typed}@{rung.penalty}")
-  ladders.parse(@field, @rungs[0].typed + looser.join(""))
+  ladder_of(@field, @rungs[0].typed + looser.join(""))
 }
 
 fn Condition.concession(self, design: Design) -> Text? {
@@ -233,9 +238,9 @@ test "searches agree with it too on hundreds of designs, in trees of several pag
 
 test "penalties may add up to the largest number, and no further" {
   _ = fill_store([[:put(Design { name: "a", size: 4, style: "b", subject: "c", minutes: 4 })]])
-  size = ladders.parse(:size, "1,any@9223372036854775806")
+  size = ladder_of(:size, "1,any@9223372036854775806")
   var snapshot = store.open("book")
-  answer = run(edit snapshot, Query.new([size, ladders.parse(:minutes, "1,any@1")], 1))
+  answer = run(edit snapshot, Query.new([size, ladder_of(:minutes, "1,any@1")], 1))
   expect answer.found[0].penalty == Int.max_value()
-  expect Query.new([size, ladders.parse(:minutes, "1,any@2")], 1) fails BadQuery.penalty_too_large
+  expect Query.new([size, ladder_of(:minutes, "1,any@2")], 1) fails BadQuery.penalty_too_large
 }

@@ -343,6 +343,35 @@ test "a word that no design has is named, and the search goes on" with scenarios
   })
 }
 
+// The last version without words wrote these files. It imported the sample, removed the moth, and
+// replaced the rose with a dagger in japanese/traditional.
+const old_book = embed "../test/old-book/"
+
+test "an existing store works with words, lists and several subjects" with scenarios {
+  with_store([], () => {
+    for (name, contents) in old_book { write_file("book/{name}", contents) }
+    expect run_command("book check").stdout == "The store is sound, and has 10 designs.\n"
+    expect run_command("book search --subject koi").stdout.count("animal/fish/koi") == 4
+    expect run_command("book search --subject moth,rose@1").stderr.count("no design has") == 2
+    expect run_command("book search --style traditional").stderr == two_traditionals
+    expect run_command("book styles").stdout == """
+      designs  style
+            1  fine line
+            8  japanese
+            5  japanese/irezumi
+            2  japanese/sumi-e
+            1  japanese/traditional
+            1  traditional
+            1  traditional/american
+
+      """
+
+    expect run_command(add_koi.replace("animal/fish", "plant/lotus,animal/fish/koi")).exit_code == 0
+    expect run_command("book search --subject koi").stdout.count("animal/fish/koi") == 5
+    expect run_command("book check").stdout == "The store is sound, and has 11 designs.\n"
+  })
+}
+
 test "a wrong query is reported before the store is opened, even if it has a word" with scenarios {
   with_store([], () => {
     for options in [
@@ -376,6 +405,7 @@ table Sharer | command: Str {
   export     | "book export"
   rescue     | rescue
   search     | loose_search
+  by_word    | word_search
 }
 
 test "two commands at once act as if one ran after the other" with scenarios {

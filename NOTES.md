@@ -65,7 +65,7 @@
   reads the field's whole index, so it can report damage that a search by path wouldn't meet.
 - A segment that's too new is reported ahead of a lost or damaged one. A wrong command line or CSV
   is still reported first, since the store isn't opened for it. The exception is a `parent` that
-  climbs too far from a word, which only the store can tell.
+  climbs too far from a word, which only the store can tell, so any other mistake is named first.
 - If an `init` is interrupted, run it again. It refuses a folder that has segments but no manifest.
 - A half-written file, or a merged one that couldn't be removed, stays until the next change, and
   isn't read. Any file in the store that's named like `7.segment` and isn't in use counts as one,

@@ -10,7 +10,7 @@ to discuss, and says what was conceded for each.
     ./flash book add "Lucky carp" --size 13 --style japanese/irezumi \
         --subject animal/fish/carp --minutes 100
     ./flash book search -n 4 --minutes ..120 --size 8..10,6..13@1,any@5 \
-        --style japanese/irezumi,parent@2,any@6 --subject animal/fish/koi,parent@1,parent@4
+        --style japanese/irezumi,parent@2,any@6 --subject koi,parent@1,parent@4
 
 ```text
 penalty  name          size  style             subject               minutes  conceded
@@ -29,11 +29,17 @@ penalty  name          size  style             subject               minutes  co
 | `import FILE` | Saves all the designs in a CSV file (`-` is standard input), or none. It has `--replace` too. |
 | `remove NAME` | Removes a design. |
 | `search` | Shows the `-n` cheapest designs, 5 by default. `--explain` lists each index read. |
+| `subjects`, `styles` | Lists every category in use, with the number of designs that have it or one below it. |
 | `export` | Prints every design as CSV, or none if any can't be read. `--rescue` prints those that can. |
 | `check` | Reads every page, and compares the indexes with the designs. |
 
-The exit code is 0 for success, even if nothing is found, 1 for a change that's refused, 2 for a
-wrong command line, and 3 for a file that's missing, damaged, out of date or can't be written.
+The exit code is 0 for success, even if nothing is found, 1 for a change or a word that's refused, 2
+for a wrong command line, and 3 for a file that's missing, damaged, out of date or can't be written.
+
+**A design can have several styles and subjects,** with commas between them, as in
+`--subject object/dagger,plant/rose`. In a CSV, that cell needs quotes. Each is saved as it's typed,
+with no word looked up, and a repeat is dropped. Their order is kept, so changing it takes
+`--replace`. Existing stores work as they are, but an older flash can't search such a design.
 
 ## Ladders
 
@@ -41,13 +47,30 @@ Each of `--size`, `--style`, `--subject` and `--minutes` takes a ladder: rungs w
 them. The first is what you want, and each later one admits more at the penalty after its `@`. That's
 the whole price of the rung, so it can't be less than the one before. **A ladder of one rung is
 fixed.** A design's penalty is the sum, over the ladders, of the cheapest rung that admits it.
+A rung admits a design if it admits any one of its styles or subjects.
 
 | A rung | Admits |
 |-|-|
 | `8`, `8..10`, `..120`, `20..` | those whole centimeters or minutes, with both ends |
 | `animal/fish` | that style or subject, and all below it, such as `animal/fish/koi` |
+| `/animal` | the same, for a top category. Any path may begin with a slash |
+| `koi` | the same as the category in use that ends with that word, in any case |
 | `parent` | the style or subject above the previous rung's. Above a top one is `any` |
 | `any` | everything |
+
+**A word** is a style or a subject with no slash. A category is in use if a design in the book has
+it or one below it, so `fish` finds `animal/fish`. The search runs as if you'd typed the path:
+`parent` climbs from there, and a concession shows it. If no design has the word, standard error
+says so, and the search takes it for a top category. If several categories end with it, on any rung,
+the search is refused, and you can type the one that you meant:
+
+```text
+flash: the style "traditional" could be any of these:
+  japanese/traditional
+  /traditional
+```
+
+`--explain` counts an entry for each style or subject that's read, and leaves out looking up words.
 
 ## Backing up and restoring
 
@@ -107,16 +130,21 @@ rung, less the ranges that it has read already. Once every ladder has admitted a
 queue at the total of its cheapest combination, and it's settled when no unread rung costs less.
 So combinations are visited by total penalty, and the empty ones take no work (src/widening.stet).
 
+**Words.** A search with words first scans their field's index once, and takes each category's
+spelling from a design that has it. `subjects` and `styles` do the same (src/categories.stet).
+
 With a million designs, a search like the one above takes about 20 ms, and one that admits all of
-them on every field about 1 s. Importing them takes 1.3 s and 700 MB, since an import or a merge
-builds its segment in memory.
+them on every field about 1 s. Looking up words adds about 10 ms, or 50 ms if every design has a
+subject of its own. `subjects` takes 40 ms for 2,000 categories, and 3 s for a million. Importing
+a million designs takes 1.3 s and 700 MB, since an import or a merge builds its segment in memory.
 
 ## What's proved, and what's tested
 
-**Proved of a search,** from its parsed ladders to the designs that it returns (`search.run`):
+**Proved of a search,** from its ladders, with their words looked up, to the designs that it returns (`search.run`):
 - Each design that's shown is in the store, and every ladder admits it, so a fixed condition is
   never loosened.
-- It's shown once, with its smallest penalty and the rungs that it concedes, cheapest first.
+- It's shown once, however many styles or subjects it has, with its smallest penalty and the rungs
+  that it concedes, cheapest first.
 - No design that's left out is cheaper than one that's shown. The answer is only short if nothing
   else fits, and is never longer than was asked for.
 - A rung's range of keys has just the sizes, times or categories that the rung names.
@@ -124,9 +152,20 @@ builds its segment in memory.
 - Rungs are read cheapest first, and only while too few designs are known that cost no more.
 - It only returns an error if a read of the store does.
 
-The first three assume that an index returns the rows of just the designs whose keys are in the
+The first three assume that an index returns the rows of just the designs that have a key in the
 range that it's asked for, and that a row leads to its design (`snapshot_holds` in
-src/search_rules.stet). That's only tested. So is that a search comes to an end, and doesn't panic.
+src/search_rules.stet). That's only tested. So is splitting a design's list at its commas, and that
+a search comes to an end, and doesn't panic.
+
+**Proved of words** (`ladders.resolve` and `commands.find`), given the categories that were found:
+- If several were found for a word, on any rung, no search is run. Only then is it called ambiguous.
+- If one was, the search gets that path's rung in the word's place, at the same penalty, and each
+  `parent` after it gets the rung above. If none was, the word is a top category. Other rungs stay.
+
+Finding the categories is only tested, and so is telling a word from a path. Tests also compare the
+whole output for words with that for their paths, including `--explain`.
+
+**Proved of `subjects` and `styles`:** they alter no file. Their rows and counts are only tested.
 
 **Proved of a change** (`store.change`):
 - It saves its new segment before the manifest that lists it, asks for both to be synced, and only
@@ -163,6 +202,8 @@ as it's read.
 **Only tested:**
 - That the command line, a ladder's text and CSV are read as they're meant, and the printed table.
 - That styles and subjects match in any case, and keep their spelling.
+- The categories in use, their counts and what a word could mean, against a plain list of designs
+  with replaced and removed ones. Also on a million designs, and on a store from before words.
 - The B-trees and segments, which are compared with plain lists.
 - Whole searches, against trying every combination on generated stores of up to hundreds of designs,
   with replaced and removed ones and every kind of rung, and against a scan of a million designs.

@@ -132,11 +132,11 @@ const sample: [u8] = embed "../sample/designs.csv"
 test "the README's example" with scenarios {
   carp = "--size 13 --style japanese/irezumi --subject animal/fish/carp --minutes 100"
   query = "-n 4 --minutes ..120 --size 8..10,6..13@1,any@5 --style japanese/irezumi,parent@2,any@6"
+  koi = each("koi", "animal/fish/koi")
   with_store([], () => {
     expect run_command("book import -", input: sample).stdout == "Saved 11 designs.\n"
     expect run_command("book add 'Lucky carp' {carp}").exit_code == 0
-    table_text =
-      run_command("book search {query} --subject animal/fish/koi,parent@1,parent@4").stdout
+    table_text = run_command("book search {query} --subject {koi},parent@1,parent@4").stdout
     expect table_text.lines()[1..].map(line => line[..21].trim()).join("; ")
       == "1  Pond pair; 2  Lucky carp; 2  Brush koi; 3  Ink goldfish"
   })

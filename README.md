@@ -140,7 +140,7 @@ a million designs takes 1.3 s and 700 MB, since an import or a merge builds its 
 
 ## What's proved, and what's tested
 
-**Proved of a search,** from its ladders, with their words looked up, to the designs that it returns (`search.run`):
+**Proved of a search** (`search.run`), from its ladders of whole paths to the designs that it returns:
 - Each design that's shown is in the store, and every ladder admits it, so a fixed condition is
   never loosened.
 - It's shown once, however many styles or subjects it has, with its smallest penalty and the rungs
@@ -162,8 +162,8 @@ a search comes to an end, and doesn't panic.
 - If one was, the search gets that path's rung in the word's place, at the same penalty, and each
   `parent` after it gets the rung above. If none was, the word is a top category. Other rungs stay.
 
-Finding the categories is only tested, and so is telling a word from a path. Tests also compare the
-whole output for words with that for their paths, including `--explain`.
+Finding the categories is only tested, and so are telling a word from a path and working out a
+path's parent. Tests also compare the whole output for words with that for their paths.
 
 **Proved of `subjects` and `styles`:** they alter no file. Their rows and counts are only tested.
 

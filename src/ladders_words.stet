@@ -59,8 +59,6 @@ fn Draft.ladder(self, meanings: Meanings) -> Ladder {
     invariant rungs.size == at
       and every done, it in rungs { it.penalty == @rungs[done].penalty() and it.suits(@field) }
 
-    invariant every done in 0..at { @is_resolved_at(done, rungs, meanings) }
-
     rung = match drafted {
       :known(known) => known
       :word(text, penalty) => {

@@ -1,18 +1,17 @@
 # Notes
 
 ## Open questions
-- **What should `kio,parent@1,parent@2` do, if no design has `kio`?** Such a search "runs as it does
-  today" and exits with 0, but today that ladder climbs past `any` and exits with 2. It still does,
-  after the line that says that no design has the word.
+None.
 
 ## Rules that must always hold
-1. A condition that I fixed is never loosened, and no other goes past the end of its ladder.
+1. A condition that I fixed is never loosened, and no other goes past the end of its ladder. If I
+   fix two subjects, every design that I'm shown has both.
 2. I see each design once, with the smallest penalty that admits it and what was conceded for it,
    however many styles or subjects it has.
 3. No design that was left out is cheaper than one that I was shown, and I'm only shown fewer than
    I asked for if no more fit.
 4. The search stops widening once it has settled the number that I asked for, and it never reads
-   an index range twice as it widens. Looking up a word isn't widening.
+   an index range twice as it widens, even for two ladders. Looking up a word isn't widening.
 5. A change that was reported as saved survives a crash or a power cut, and one that was
    interrupted happened completely or not at all.
 6. A damaged file is reported. It never gives me a wrong answer.
@@ -21,11 +20,14 @@
    and those that it reports lost add up to the whole book.
 9. A word gives exactly the answer that its whole path gives, and flash never guesses between two
    categories.
+10. The order in which I type my conditions never changes a design's penalty.
 
 ## Other rules
 - A search needs at least one condition. A field that has none doesn't matter.
 - A search reads no further for a tie. It shows the designs that it found first, and then the most
-  recently saved.
+  recently saved. So the order of one field's ladders can decide which of the tied ones are shown.
+- Each ladder of a field is judged by itself. One subject can meet several, as a rose meets both
+  `--subject flower` and `--subject rose`, and a ladder that's typed twice is paid for twice.
 - A rung needn't contain the one before it. It adds what it names to all that the earlier rungs
   admit, so `koi,dragon@2` means "a koi, or a dragon at a penalty of 2".
 - A search may read on when a fixed condition admits nothing.
@@ -43,7 +45,8 @@
 - A word is looked up in the whole book, whatever the other conditions admit, but only in its own
   field: a subject doesn't make a style's word ambiguous.
 - A refusal lists every ambiguous word of the search, with its categories one to a line. A word that
-  no design has gets one line for each field, however many rungs repeat it.
+  no design has gets one line for each field, however many rungs or ladders repeat it.
+- `kio,parent@1,parent@2`, where no design has `kio`, names the word and exits with 2.
 - Categories are sorted by the code points of their parts, with case ignored.
 - Case is ignored by Unicode's rules, so `weiß`, `WEISS` and `weiss` match each other, in a name or
   in a search. Each keeps its own spelling, and changing a saved one takes `--replace`.

@@ -7,6 +7,20 @@ pub data Range { low: List<u8>, high: List<u8> }
 
 pub fn Range.has(self, key: [u8]) -> Bool { @low[..] <= key and key < @high[..] }
 
+// Splits the range before each of the keys in `cuts`, which are in order.
+pub fn Range.pieces(self, cuts: [List<u8>]) -> List<Range> {
+  var pieces = List<Range>(), low = @low[..]
+  for cut in cuts {
+    if low < cut[..] and cut < @high {
+      pieces.push(Range { low, high: cut })
+      low = cut
+    }
+  }
+
+  pieces.push(Range { low, high: @high })
+  pieces
+}
+
 // No key starts with 0xff, which isn't in UTF-8 and would be the top byte of a negative number.
 pub fn everything() -> Range { Range { low: [], high: [0xff] } }
 

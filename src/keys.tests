@@ -42,3 +42,11 @@ test "each key is handed out once, by the first range that has it" (ends: List<(
     }
   }
 }
+
+test "a range is only split by the cuts that are inside it, and once by each" {
+  cuts = [2, 3, 5, 5, 8, 10, 11].map(number => of_number(number))
+  expect numbers_between(3, 9).pieces(cuts)
+    == [numbers_between(3, 4), numbers_between(5, 7), numbers_between(8, 9)]
+  expect numbers_between(5, 7).pieces(cuts) == [numbers_between(5, 7)]
+  expect everything().pieces([]) == [everything()]
+}

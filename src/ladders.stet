@@ -124,6 +124,10 @@ fn parent_rung(child: Rung, penalty: Penalty) -> Rung? {
 
 pub fn Ladder.penalties(self) -> Penalties { @rungs.map(rung => rung.penalty) }
 
+pub fn has_several(conditions: [Ladder], field: Field) -> Bool {
+  conditions.count(ladder => ladder.field == field) > 1
+}
+
 // What a rung means. This looks at the design itself, and at no key.
 pub fn Rung.admits(self, field: Field, design: Design) -> Bool { @has(value_in(field, design)) }
 

@@ -5,11 +5,12 @@ part search_rules
 import ./designs { Design, Field }
 import ./keys
 import ./ladders { Ladder, Rung }
+import ./readings { Reading }
 import ./store { Snapshot }
 import ./widening { Match, Penalties, Penalty, Progress, Row, Widening }
 
 pub type Query { pub readonly ladders: List<Ladder>, wanted: Int }
-  claim @ladders.size > 0 and has_each_field_once(@ladders)
+  claim @ladders.size > 0
 
 pub table BadQuery  | message: Str {
   no_condition      | "give at least one of --size, --style, --subject and --minutes"
@@ -17,7 +18,6 @@ pub table BadQuery  | message: Str {
 }
 
 pub fn Query.new(take conditions: List<Ladder>, wanted: Int) -> Query {
-  require has_each_field_once(conditions)
   claim if succeeds { result.ladders == old conditions and result.wanted == wanted }
 
   check_penalties(conditions.map(ladder => ladder.penalties()))
@@ -30,12 +30,6 @@ pub fn check_penalties(conditions: [Penalties]) {
 
   dearest = conditions.sum(penalties => i128(penalties[penalties.size - 1]))
   if dearest > Int.max_value() { fail BadQuery.penalty_too_large }
-}
-
-fn has_each_field_once(conditions: [Ladder]) -> Bool {
-  every i in 0..conditions.size {
-    every j in 0..i { conditions[j].field != conditions[i].field }
-  }
 }
 
 pub data Concession { field: Field, rung: Rung }
@@ -123,10 +117,10 @@ fn widen(edit snapshot: Snapshot, query: Query) -> (List<Match>, List<Read>) {
   }
 
   // The only rung that's read is the one that the widening has just asked for.
-  claim before read_new_rows(_, field, range, _) {
+  claim before read_new_rows(_, reading, range, _) {
     last Widening.advance returned some(step)
       and step.ladder < query.ladders.size
-      and field == query.ladders[step.ladder].field
+      and reading.field == query.ladders[step.ladder].field
       and step.rung < query.ladders[step.ladder].rungs.size
       and range == query.ladders[step.ladder].rungs[step.rung].range()
   }
@@ -137,6 +131,7 @@ fn widen(edit snapshot: Snapshot, query: Query) -> (List<Match>, List<Read>) {
 
   var widening = Widening.new(query.ladders.map(ladder => ladder.penalties()), query.wanted)
   var unread = query.ladders.map(_ => keys.Unread.new()), reads = List<Read>()
+  var by_field = Field.all.map(field => Reading.new(field, query.ladders))
   proof ladders.everything_has_every_design()
   while widening.advance() is some(step) {
     invariant widening.wanted == query.wanted
@@ -157,12 +152,13 @@ fn widen(edit snapshot: Snapshot, query: Query) -> (List<Match>, List<Read>) {
 
     field = query.ladders[step.ladder].field
     rung = query.ladders[step.ladder].rungs[step.rung]
-    pages_before = snapshot.pages_read()
+    edit reading = by_field[Int(field)]
+    (entries_before, pages_before) = (reading.entries_read, snapshot.pages_read())
     spec progress = widening.ladders[step.ladder]
     spec unread_before = unread[step.ladder]
     range = rung.range()
     proof ladders.is_kept_in_its_range(rung, field)
-    rows = read_new_rows(edit snapshot, field, range, edit unread[step.ladder])
+    rows = read_new_rows(edit snapshot, edit reading, range, edit unread[step.ladder])
     widening.admit(step.ladder, rows)
     proof stays_in_step(
       query.ladders[step.ladder],
@@ -188,14 +184,9 @@ fn widen(edit snapshot: Snapshot, query: Query) -> (List<Match>, List<Read>) {
       )
     }
 
+    entries = reading.entries_read - entries_before
     pages = snapshot.pages_read() - pages_before
-    reads.push(Read {
-      field,
-      rung,
-      settled_before: widening.settled.size,
-      entries: rows.size,
-      pages,
-    })
+    reads.push(Read { field, rung, settled_before: widening.settled.size, entries, pages })
   }
 
   prove every stored: Stored {
@@ -207,23 +198,23 @@ fn widen(edit snapshot: Snapshot, query: Query) -> (List<Match>, List<Read>) {
   (widening.settled, reads)
 }
 
-// Reads the parts of the range that are unread, and marks them as read.
+// Returns the rows in the parts of the range that a ladder hasn't read, and marks those as read.
 fn read_new_rows(
   edit snapshot: Snapshot,
-  field: Field,
+  edit reading: Reading,
   range: keys.Range,
   edit unread: keys.Unread,
 ) -> List<Row> {
   claim every Snapshot.rows_in(_, read_field, part) returned _ {
-    read_field == field and every key: [u8] {
+    read_field == reading.field and every key: [u8] {
       if part.has(key) { range.has(key) }
     }
   }
 
   claim before Snapshot.rows_in(_, read_field, part) {
-    read_field == field and every key: [u8] {
+    read_field == (old reading).field and every key: [u8] {
       if part.has(key) {
-        (old unread).has(key) and range.has(key) and not was_read(field, key)
+        (old unread).has(key) and range.has(key) and not was_read(read_field, key)
       }
     }
   }
@@ -233,27 +224,30 @@ fn read_new_rows(
   }
 
   claim every stored: Stored {
-    if succeeds and indexes_hold(stored) { are_new_rows(result, field, range, old unread, stored) }
+    if succeeds and indexes_hold(stored) {
+      are_new_rows(result, reading.field, range, old unread, stored)
+    }
   }
 
   parts = unread.take_range(range)
   var rows = List<Row>()
   for at, part in parts {
     invariant every key: [u8] {
-      if was_read(field, key) { keys.times_covered(parts[..at], key) > 0 }
+      if was_read(reading.field, key) { keys.times_covered(parts[..at], key) > 0 }
     }
 
     invariant every stored: Stored {
       if indexes_hold(stored) {
         every row: Row {
           rows.has(row)
-            == (stored.get(row) is some(design)
-              and any key in design.keys(field) { keys.times_covered(parts[..at], key) > 0 })
+            == (stored.get(row) is some(design) and any key in design.keys(reading.field) {
+              keys.times_covered(parts[..at], key) > 0
+            })
         }
       }
     }
 
-    rows.append(snapshot.rows_in(field, part))
+    rows.append(reading.rows_in(edit snapshot, part))
   }
 
   rows

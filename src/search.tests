@@ -172,22 +172,38 @@ fn check_search(saved: Map<Text, Design>, conditions: [Condition], wanted: Size)
 
   // Nothing is read once enough cheaper designs exist, and no index entry is read twice.
   expect answer.reads.all(it => penalties.count(penalty => penalty < it.rung.penalty) < wanted)
-  for Condition { field, rungs } in conditions {
+  for field in Field.all {
+    var unread = saved.values().flat_map(design => values_of(design, field))
     reads = answer.reads.filter(it => it.field == field)
-    values = saved.values().flat_map(design => values_of(design, field))
-    expect reads.sum(it => it.entries)
-      == values.count(value => rungs[..reads.size].any(rung => rung.admits_value(value)))
+    for at, rung in in_reading_order(conditions, field).first_items(reads.size) {
+      expect reads[at].rung.label == rung.label
+      expect reads[at].entries == unread.count(value => rung.admits_value(value))
+      unread.retain(value => not rung.admits_value(value))
+    }
   }
+}
+
+// The rungs of all the field's ladders: cheapest first, then strictest, and then as they're typed.
+fn in_reading_order(conditions: [Condition], field: Field) -> List<ModelRung> {
+  conditions
+    .filter(it => it.field == field)
+    .flat_map(it => List.filled_by(it.rungs.size, at => (at, it.rungs[at])))
+    .sorted_by(((at, rung)) => (rung.penalty, at))
+    .map(((_, rung)) => rung)
 }
 
 test "a search agrees with trying every combination on every design" (
   batches: List<List<DrawnEdit>>,
   drawn: [List<DrawnRung>; 4],
+  repeats: List<(Field, List<DrawnRung>)>,
   wanted: Small,
 ) {
   saved = fill_store(batches.map(batch => batch.map(step => step.resolved())))
   conditions = Field.all.filter_map(field => condition(field, drawn[Int(field)], 1))
   if not conditions.is_empty() { check_search(saved, conditions, wanted) }
+
+  more = repeats.first_items(3).filter_map(((field, rungs)) => condition(field, rungs, 1))
+  if not more.is_empty() { check_search(saved, conditions + more, wanted) }
 }
 
 fn pick<T: Copy>(edit rng: random.Rng, choices: [T]) -> T { choices[rng.below(choices.size)] }
@@ -234,6 +250,32 @@ test "searches agree with it too on hundreds of designs, in trees of several pag
 
     if not conditions.is_empty() { check_search(saved, conditions, wanted) }
   }
+}
+
+test "so do several ladders on a field, in any order, and they share their pages" (seed: u64) {
+  set_time_limit(120s)
+  var rng = random.new(seed)
+  saved = fill_store([600, 40].map(size => List.filled_by(size, _ => random_edit(edit rng))))
+  var conditions = [
+    Field.subject,
+    Field.subject,
+    Field.style,
+    pick(edit rng, Field.all),
+  ].filter_map(field => {
+    condition(field, List.filled_by(1 + rng.below(4), _ => random_rung(edit rng)), 256)
+  })
+
+  for wanted in [1, 20, 2000] {
+    rng.shuffle(edit conditions)
+    check_search(saved, conditions, wanted)
+  }
+
+  expect pages_read(conditions + conditions) == pages_read(conditions)
+}
+
+fn pages_read(conditions: [Condition]) -> Int {
+  var snapshot = store.open("book")
+  run(edit snapshot, Query.new(conditions.map(it => it.ladder()), 2000)).reads.sum(it => it.pages)
 }
 
 test "penalties may add up to the largest number, and no further" {

@@ -2,7 +2,7 @@
 import unicode
 import ./categories { Tally }
 import ./designs { Field }
-import ./search { Answer, Found }
+import ./search { Answer, Concession, Found }
 
 pub fn results(answer: Answer) -> Text {
   if answer.found.is_empty() { return "No design fits, even with every concession.\n" }
@@ -36,7 +36,13 @@ pub fn results(answer: Answer) -> Text {
 
 fn conceded(found: Found) -> Text {
   if found.concessions.is_empty() { return "nothing" }
-  found.concessions.map(it => "{it.field} to {it.rung.label} (+{it.rung.penalty})").join(", ")
+  found.concessions.map(it => concession_text(it)).join(", ")
+}
+
+fn concession_text(concession: Concession) -> Text {
+  Concession { field, from, rung } = concession
+  first = from else return "{field} to {rung.label} (+{rung.penalty})"
+  "{field} {first} to {rung.label} (+{rung.penalty})"
 }
 
 // Lists the rungs that were read, in order, and what each read cost.

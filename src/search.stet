@@ -32,7 +32,9 @@ pub fn check_penalties(conditions: [Penalties]) {
   if dearest > Int.max_value() { fail BadQuery.penalty_too_large }
 }
 
-pub data Concession { field: Field, rung: Rung }
+// `from` is the label of the ladder's first rung, if it takes that to tell which ladder gave way.
+pub data Concession { field: Field, from: Text?, rung: Rung }
+
 pub data Found { row: Row, design: Design, penalty: Penalty, concessions: List<Concession> }
 
 // One read of a rung's new index ranges, and how many designs were settled before it.
@@ -262,7 +264,13 @@ fn describe(conditions: [Ladder], settled: Match, take design: Design) -> Found 
   for ladder in conditions {
     at = ladder.first_admitting(design) else panic("a settled design meets every condition")
     if at > 0 {
-      concessions.push(Concession { field: ladder.field, rung: ladder.rungs[at] })
+      from = if ladders.has_several(conditions, ladder.field) {
+        ladder.rungs[0].label
+      } else {
+        none
+      }
+
+      concessions.push(Concession { field: ladder.field, from, rung: ladder.rungs[at] })
     }
   }
 

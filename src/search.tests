@@ -117,10 +117,11 @@ fn Condition.ladder(self) -> Ladder {
   ladder_of(@field, @rungs[0].typed + looser.join(""))
 }
 
-fn Condition.concession(self, design: Design) -> Text? {
+fn Condition.concession(self, all: [Condition], design: Design) -> (Field, Text?, Text)? {
   if @rungs[0].admits(@field, design) { return none }
   rung = try @rungs.first_where(rung => rung.admits(@field, design))
-  "{@field} {rung.label}"
+  is_alone = all.count(other => other.field == @field) == 1
+  (@field, if is_alone { none } else { @rungs[0].label }, rung.label)
 }
 
 // Returns the total penalty of every combination of rungs that admits the design.
@@ -166,8 +167,8 @@ fn check_search(saved: Map<Text, Design>, conditions: [Condition], wanted: Size)
   for found in answer.found {
     expect saved.get(found.design.name) == found.design
     expect totals(conditions, found.design).min() == found.penalty
-    expect found.concessions.map(it => "{it.field} {it.rung.label}")
-      == conditions.filter_map(it => it.concession(found.design))
+    expect found.concessions.map(it => (it.field, it.from, it.rung.label))
+      == conditions.filter_map(it => it.concession(conditions, found.design))
   }
 
   // Nothing is read once enough cheaper designs exist, and no index entry is read twice.

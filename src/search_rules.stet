@@ -80,7 +80,12 @@ spec fn matches(found: [Found]) -> [Match] {
 // The cheapest rung that admits the design, on each ladder whose strict rung doesn't.
 spec fn concessions_for(conditions: [Ladder], design: Design) -> [Concession] {
   conditions.filter(ladder => not ladder.rungs[0].admits(ladder.field, design)).map(ladder => {
-    Concession { field: ladder.field, rung: ladder.rungs[ladder.first_admitting(design) else 0] }
+    is_alone = conditions.count(other => other.field == ladder.field) <= 1
+    Concession {
+      field: ladder.field,
+      from: if is_alone { none } else { ladder.rungs[0].label },
+      rung: ladder.rungs[ladder.first_admitting(design) else 0],
+    }
   })
 }
 

@@ -3,7 +3,7 @@ import cli
 import io
 import system
 import ./commands
-import ./designs { Amount, Design, Field }
+import ./designs { Amount, Design }
 import ./ladders
 import ./search
 import ./spreadsheets
@@ -41,12 +41,12 @@ data Export {
 }
 
 data Search {
-  size: Utf8?,       // centimeters, as in 8..10,6..12@1,any@5
-  style: Utf8?,      // as in japanese/irezumi,parent@2
-  subject: Utf8?,    // as in koi,parent@1,myth/dragon@3
-  minutes: Utf8?,    // as in ..120, which is fixed, since it has one rung
-  count: Count = 5,  // how many designs to show
-  explain: Bool,     // list the index reads too
+  size: Utf8?,          // centimeters, as in 8..10,6..12@1,any@5
+  style: List<Utf8>,    // as in japanese/irezumi,parent@2
+  subject: List<Utf8>,  // as in koi,parent@1,myth/dragon@3
+  minutes: Utf8?,       // as in ..120, which is fixed, since it has one rung
+  count: Count = 5,     // how many designs to show
+  explain: Bool,        // list the index reads too
 }
 
 type Count = Int where it >= 1, "must be 1 or more"
@@ -77,19 +77,13 @@ const exit_refused: u8 = 1
 const exit_bad_usage: u8 = 2
 const exit_file_trouble: u8 = 3
 
+// Concessions are shown in this order.
 fn Search.drafts(self) -> List<ladders.Draft> {
   var conditions = List<ladders.Draft>()
-  for field in Field.all {
-    typed = match field {
-      :size => @size
-      :style => @style
-      :subject => @subject
-      :minutes => @minutes
-    }
-
-    if typed is some(text) { conditions.push(ladders.parse(field, text)) }
-  }
-
+  if @size is some(text) { conditions.push(ladders.parse(:size, text)) }
+  for text in @style { conditions.push(ladders.parse(:style, text)) }
+  for text in @subject { conditions.push(ladders.parse(:subject, text)) }
+  if @minutes is some(text) { conditions.push(ladders.parse(:minutes, text)) }
   conditions
 }
 
@@ -152,8 +146,20 @@ fn report_losses(losses: [store.Loss]) -> u8 {
   report(exit_file_trouble, "{total.with_commas()} designs were lost in all")
 }
 
+// No option of `add` can be repeated, but `reject_repeats` lets a flag through.
+fn read_options() -> Options {
+  options = cli.read<Options>("flash", reject_repeats: true)
+  args = Env.args()
+  operands_only = args.find_where(arg => arg == "--") else args.size
+  if options.command is :add(_, _) and args[..operands_only].count(arg => arg == "--replace") > 1 {
+    fail cli.invalid("flash", "--replace was given twice")
+  }
+
+  options
+}
+
 fn main() -> u8 {
-  options = cli.read<Options>("flash", reject_repeats: true) catch e { return cli.report(e) }
+  options = read_options() catch e { return cli.report(e) }
   (output, losses) = run(options.store.path(), options.command) catch e {
     return match e {
       commands.Refusal(refusal) => report(exit_refused, refusal_message(refusal))

@@ -1,4 +1,5 @@
 // These tests run the real main on a simulated machine.
+import random
 import server/scenarios {
   CommandResult, check_all_or_nothing, check_concurrent, power_loss, run_command, read_file_bytes,
   remove_file, start_command, write_file,
@@ -343,6 +344,167 @@ test "a word that no design has is named, and the search goes on" with scenarios
   })
 }
 
+const dagger_sheet = """
+  name,size,style,subject,minutes
+  Dagger and rose,14,traditional/american,"object/dagger,plant/flower/rose",150
+  Plain dagger,12,traditional/american,object/dagger,90
+  Single rose,8,fine line,plant/flower/rose,45
+  Rose and anchor,11,"traditional/neo,blackwork/dotwork","plant/flower/rose,object/anchor",120
+  Peony blade,16,"japanese/irezumi,blackwork/dotwork","object/dagger,plant/flower/peony",200
+  Lotus skull,10,"blackwork/geometric,japanese/sumi-e","object/skull,plant/flower/lotus",110
+  Snake through,20,"traditional/american,blackwork/dotwork","animal/snake,plant/flower/rose,object/dagger",260
+  Crane,9,japanese/irezumi,animal/bird/crane,100
+  Dock crane,15,blackwork/linework,"object/crane,object/anchor",130
+
+  """
+
+fn with_dagger_book(scene: fn()) {
+  with_store([], () => {
+    expect run_command("book import -", input: dagger_sheet)
+      == CommandResult { stdout: "Saved 9 designs.\n" }
+    scene()
+  })
+}
+
+test "a design has to have both of two fixed subjects" with scenarios {
+  with_dagger_book(() => {
+    expect run_command("book search --subject dagger --subject rose") == CommandResult {
+      stdout: """
+        penalty  name             size  style                                   subject                                       minutes  conceded
+              0  Snake through      20  traditional/american,blackwork/dotwork  animal/snake,plant/flower/rose,object/dagger      260  nothing
+              0  Dagger and rose    14  traditional/american                    object/dagger,plant/flower/rose                   150  nothing
+        Found 2 of 5. No more fit, even with every concession.
+
+        """,
+    }
+  })
+}
+
+test "a concession names its ladder if the field has several, in the order typed" with scenarios {
+  with_dagger_book(() => {
+    expect run_command(
+      "book search --subject rose,parent@2 --size ..15,..20@4 --subject dagger,parent@1"
+    )
+      == CommandResult {
+        stdout: """
+          penalty  name             size  style                                   subject                                       minutes  conceded
+                0  Dagger and rose    14  traditional/american                    object/dagger,plant/flower/rose                   150  nothing
+                1  Rose and anchor    11  traditional/neo,blackwork/dotwork       plant/flower/rose,object/anchor                   120  subject object/dagger to object (+1)
+                3  Lotus skull        10  blackwork/geometric,japanese/sumi-e     object/skull,plant/flower/lotus                   110  subject plant/flower/rose to plant/flower (+2), subject object/dagger to object (+1)
+                4  Snake through      20  traditional/american,blackwork/dotwork  animal/snake,plant/flower/rose,object/dagger      260  size to ..20 (+4)
+                6  Peony blade        16  japanese/irezumi,blackwork/dotwork      object/dagger,plant/flower/peony                  200  size to ..20 (+4), subject plant/flower/rose to plant/flower (+2)
+
+          """,
+      }
+
+    styles = "--style irezumi,parent@1,traditional@2 --style dotwork,parent@2"
+    expect run_command("book search -n 2 --subject dagger,parent@4 {styles}") == CommandResult {
+      stdout: """
+        penalty  name           size  style                                   subject                                       minutes  conceded
+              0  Peony blade      16  japanese/irezumi,blackwork/dotwork      object/dagger,plant/flower/peony                  200  nothing
+              2  Snake through    20  traditional/american,blackwork/dotwork  animal/snake,plant/flower/rose,object/dagger      260  style japanese/irezumi to traditional (+2)
+
+        """,
+    }
+
+    expect run_command(
+      "book search --subject dagger,parent@4 --style sumi-e --style /japanese"
+    ).stdout.contains("110  subject to object (+4)\n")
+  })
+}
+
+test "one subject can meet two ladders, and each of them is paid for" with scenarios {
+  with_dagger_book(() => {
+    expect run_command("book search --subject flower --subject rose")
+      == run_command("book search --subject rose")
+
+    ladder = "--subject /animal,lotus@2"
+    expect run_command("book search {ladder} {ladder} --size 10").stdout.lines()[1]
+      == "      4  Lotus skull    10  blackwork/geometric,japanese/sumi-e  object/skull,plant/flower/lotus      110  "
+        + "subject animal to plant/flower/lotus (+2), subject animal to plant/flower/lotus (+2)"
+  })
+}
+
+test "an entry that one ladder has read isn't new to another" with scenarios {
+  with_dagger_book(() => {
+    search = "book search --explain -n 9 --subject rose,parent@1 --subject flower,dagger@2,any@3"
+    expect run_command(search).stdout.cut_text("\n\n").0 == """
+      penalty  read                       already settled  new entries  new pages
+            0  subject plant/flower/rose                0            4          1
+            0  subject plant/flower                     0            2          0
+            1  subject plant/flower                     4            0          0
+            2  subject object/dagger                    6            4          0
+            3  subject any                              6            6          0
+      """
+  })
+}
+
+table TypedCondition | option: Str {
+  rose               | "--subject rose,parent@2,any@5"
+  dagger             | "--subject dagger,parent@1,animal@1"
+  flower             | "--subject flower"
+  anchor             | "--subject anchor,dagger@0"
+  dotwork            | "--style dotwork,parent@2,any@3"
+  japanese           | "--style japanese,traditional@4"
+}
+
+// Each design that fits, after its penalty.
+fn penalties(typed: [TypedCondition]) -> List<Text> {
+  result = run_command("book search -n 9 {typed.map(it => it.option).join(" ")} --size ..12,any@1")
+  expect result.exit_code == 0
+  result.stdout.lines()[1..]
+    .map(line => line.trim().split_text("  ").list().first_items(2).join(" "))
+}
+
+test "the order of the conditions changes no design's penalty" (
+  typed: List<TypedCondition>,
+  seed: u64,
+) with scenarios {
+  var shuffled = copy typed, rng = random.new(seed)
+  rng.shuffle(edit shuffled)
+  with_dagger_book(() => {
+    expect penalties(shuffled).sorted() == penalties(typed).sorted()
+  })
+}
+
+test "a word is judged the same in any of a field's ladders" with scenarios {
+  with_dagger_book(() => {
+    expect run_command("book search --subject rose --subject dagger,crane@3") == CommandResult {
+      exit_code: 1,
+      stderr: "flash: the subject \"crane\" could be any of these:\n  animal/bird/crane\n  object/crane\n",
+    }
+
+    unknown = "flash: no design has the subject \"kio\"\n"
+    expect run_command("book search --subject kio,rose@1 --subject kio,any@1").stderr == unknown
+    expect run_command("book search --subject rose --subject kio,parent@1,parent@2")
+      == CommandResult {
+        exit_code: 2,
+        stderr: "{unknown}flash: --subject \"parent@2\": the rung before it has no parent\n",
+      }
+  })
+}
+
+test "--size, --minutes and the options of add can't be repeated" with scenarios {
+  with_store([], () => {
+    for (command, option) in [
+      ("book search --subject rose --size 8..12 --size 14..16", "--size"),
+      ("book search --minutes 30 --minutes 30", "--minutes"),
+      ("{add_koi} --size 12", "--size"),
+      ("{add_koi} --style dotwork", "--style"),
+      ("{add_koi} --subject rose", "--subject"),
+      ("{add_koi} --minutes 30", "--minutes"),
+      ("{add_koi} --replace --replace", "--replace"),
+    ] {
+      refused = run_command(command)
+      expect refused.exit_code == 2 and refused.stdout.is_empty()
+      expect refused.stderr.contains(option) and refused.stderr.contains("given twice")
+    }
+
+    named_like_a_flag = "book add --size 1 --style a --subject b --minutes 1 --replace -- --replace"
+    expect run_command(named_like_a_flag) == CommandResult { stdout: "Saved 1 design.\n" }
+  })
+}
+
 // The last version without words wrote these files. It imported the sample, removed the moth, and
 // replaced the rose with a dagger in japanese/traditional.
 const old_book = embed "../test/old-book/"
@@ -380,6 +542,8 @@ test "a wrong query is reported before the store is opened, even if it has a wor
       "--subject koi,any@1,parent@2",
       "--subject koi,/fish@1,parent@2,parent@3",
       "--subject koi,parent@9223372036854775807 --size 1,2@1",
+      "--subject koi --subject rose,parent",
+      "--subject koi,parent@9223372036854775807 --subject rose,parent@1",
     ] {
       expect run_command("nowhere search {options}").exit_code == 2
     }

@@ -35,6 +35,7 @@ expect_exit 2 "$PROGRAM" book add Sun --size 1 --style "$latin" --subject b --mi
 expect_exit 2 "$PROGRAM" book add Sun --size 1 --style a --subject "$latin" --minutes 1
 expect_exit 2 "$PROGRAM" book search --style "$latin"
 expect_exit 2 "$PROGRAM" book search --subject "b,$latin@1"
+expect_exit 2 "$PROGRAM" book search --subject b --subject "$latin"
 expect_exit 0 "$PROGRAM" book add Été --size 1 --style été --subject b --minutes 1
 
 expect_exit 0 "$PROGRAM" --help

@@ -39,6 +39,22 @@ awk -F, '/\/g123[,"]/ { print 0, $1; next } /\/f23\// { print 1, $1; next } /\/f
   designs.csv | sort > expected
 awk '$2 ~ /^d[0-9]/ { print $1, $2 }' by_words | sort | cmp - expected
 
+# Two ladders on the subject: a design pays for both, and no entry is read for both.
+awk -F, '/\/f23\// {
+  print (/\/g123[,"]/ ? 0 : 1) + (/\/f45\// ? 0 : /k3\/f3\// ? 2 : 4), $1
+}' designs.csv | sort > expected
+search_both() {
+  "$PROGRAM" book search -n 1000000 --explain --subject "$1" --subject "$2" > both
+  awk '$2 ~ /^d[0-9]/ { print $1, $2 }' both | sort | cmp - expected
+  awk 'NF == 0 { exit } NR > 1 { sum += $(NF - 1) } END { print sum }' both
+}
+
+"$PROGRAM" book search -n 1 --explain --subject any | awk 'NR == 2 { print $(NF - 1) }' > entries
+search_both g123,parent@1 f45,f3@2,any@4 > first
+search_both f45,f3@2,any@4 g123,parent@1 > second
+cmp first entries
+cmp second entries
+
 # A refusal lists every category, however many there are.
 code=0
 "$PROGRAM" book search --style t > out 2> err || code=$?

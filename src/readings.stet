@@ -14,7 +14,8 @@ pub type Reading {
   pub readonly entries_read: Size = 0,
 }
 
-// A ladder never asks for a key twice, so one that has the field to itself needs no cuts.
+// A ladder never asks for a key twice, so a field that has just one needs no cuts, and keeps
+// nothing.
 pub fn Reading.new(field: Field, conditions: [Ladder]) -> Reading {
   if not ladders.has_several(conditions, field) { return Reading { field, cuts: [] } }
 
@@ -34,17 +35,21 @@ pub fn Reading.new(field: Field, conditions: [Ladder]) -> Reading {
 
 // Returns a row once for each of its keys in the range, and only reads the pieces that are new.
 pub fn Reading.rows_in(edit self, edit snapshot: Snapshot, range: keys.Range) -> List<Row> {
+  if not @is_shared() { return @fetch(edit snapshot, range) }
+
   var rows = List<Row>()
   for piece in range.pieces(@cuts) {
-    if @kept.get(piece) is some(known) {
-      rows.extend(known)
-    } else {
-      fresh = snapshot.rows_in(@field, piece)
-      rows.extend(fresh)
-      @entries_read += fresh.size
-      @kept[piece] = fresh
-    }
+    if not @kept.has(piece) { @kept[piece] = @fetch(edit snapshot, piece) }
+    rows.extend(@kept[piece])
   }
 
+  rows
+}
+
+fn Reading.is_shared(self) -> Bool { not @cuts.is_empty() }
+
+fn Reading.fetch(edit self, edit snapshot: Snapshot, range: keys.Range) -> List<Row> {
+  rows = snapshot.rows_in(@field, range)
+  @entries_read += rows.size
   rows
 }

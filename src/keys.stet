@@ -9,8 +9,24 @@ pub fn Range.has(self, key: [u8]) -> Bool { @low[..] <= key and key < @high[..] 
 
 // Splits the range before each of the keys in `cuts`, which are in order.
 pub fn Range.pieces(self, cuts: [List<u8>]) -> List<Range> {
+  claim every key: [u8] { times_covered(result, key) == Int(@has(key)) }
+  claim if cuts.is_sorted() and @ends_at(cuts) {
+    every piece in result { piece.is_piece(cuts) }
+  }
+
   var pieces = List<Range>(), low = @low[..]
-  for cut in cuts {
+  for at, cut in cuts {
+    invariant low == @low[..] or (@low[..] < low and low < @high[..])
+    invariant every key: [u8] {
+      times_covered(pieces, key) == Int(@low[..] <= key and key < low)
+    }
+
+    invariant if cuts.is_sorted() and @ends_at(cuts) {
+      cuts.has(low)
+        and (every passed in cuts[..at] { passed[..] <= low or @high <= passed })
+        and every piece in pieces { piece.is_piece(cuts) }
+    }
+
     if low < cut[..] and cut < @high {
       pieces.push(Range { low, high: cut })
       low = cut
@@ -19,6 +35,28 @@ pub fn Range.pieces(self, cuts: [List<u8>]) -> List<Range> {
 
   pieces.push(Range { low, high: @high })
   pieces
+}
+
+pub fn sorted_ends(ranges: [Range]) -> List<List<u8>> {
+  claim result.is_sorted() and all_end_at(ranges, result)
+
+  var ends = List<List<u8>>()
+  for at, range in ranges {
+    invariant all_end_at(ranges[..at], ends)
+
+    ends.push(range.low)
+    ends.push(range.high)
+  }
+
+  ends.sort()
+  ends
+}
+
+pub spec fn Range.ends_at(self, cuts: [List<u8>]) -> Bool { cuts.has(@low) and cuts.has(@high) }
+
+// Whether the range goes from one cut to the next.
+pub spec fn Range.is_piece(self, cuts: [List<u8>]) -> Bool {
+  @ends_at(cuts) and every cut in cuts { cut <= @low or @high <= cut }
 }
 
 // No key starts with 0xff, which isn't in UTF-8 and would be the top byte of a negative number.
@@ -57,6 +95,7 @@ pub type Unread { gaps: List<Range> }
 
 pub fn Unread.new() -> Unread {
   claim every key: [u8] { result.has(key) == everything().has(key) }
+  claim every cuts: [List<u8>] { result.ends_at(cuts) == everything().ends_at(cuts) }
 
   Unread { gaps: [everything()] }
 }
@@ -69,6 +108,12 @@ pub fn Unread.take_range(edit self, range: Range) -> List<Range> {
   }
 
   claim every key: [u8] { @has(key) == ((old self).has(key) and not range.has(key)) }
+
+  claim every cuts: [List<u8>] {
+    if (old self).ends_at(cuts) and range.ends_at(cuts) {
+      @ends_at(cuts) and all_end_at(result, cuts)
+    }
+  }
 
   // Cutting at both ends of a backward range would leave two gaps that overlap.
   if range.high <= range.low { return [] }
@@ -83,6 +128,12 @@ pub fn Unread.take_range(edit self, range: Range) -> List<Range> {
       times_covered(left, key) == if range.has(key) { 0 } else { times_covered(@gaps[..at], key) }
     }
 
+    invariant every cuts: [List<u8>] {
+      if @ends_at(cuts) and range.ends_at(cuts) {
+        all_end_at(fresh, cuts) and all_end_at(left, cuts)
+      }
+    }
+
     push_unless_empty(edit left, gap.low, lower(gap.high, range.low))
     push_unless_empty(edit fresh, higher(gap.low, range.low), lower(gap.high, range.high))
     push_unless_empty(edit left, higher(gap.low, range.high), gap.high)
@@ -94,6 +145,12 @@ pub fn Unread.take_range(edit self, range: Range) -> List<Range> {
 
 pub spec fn Unread.has(self, key: [u8]) -> Bool { times_covered(@gaps, key) > 0 }
 
+pub spec fn Unread.ends_at(self, cuts: [List<u8>]) -> Bool { all_end_at(@gaps, cuts) }
+
+pub spec fn all_end_at(ranges: [Range], cuts: [List<u8>]) -> Bool {
+  every range in ranges { range.ends_at(cuts) }
+}
+
 pub spec fn times_covered(ranges: [Range], key: [u8]) -> Int {
   ranges.count(range => range.has(key))
 }
@@ -101,6 +158,12 @@ pub spec fn times_covered(ranges: [Range], key: [u8]) -> Int {
 fn push_unless_empty(edit ranges: List<Range>, low: [u8], high: [u8]) {
   claim every key: [u8] {
     times_covered(ranges, key) == times_covered(old ranges, key) + Int(low <= key and key < high)
+  }
+
+  claim every cuts: [List<u8>] {
+    if all_end_at(old ranges, cuts) and cuts.has(low) and cuts.has(high) {
+      all_end_at(ranges, cuts)
+    }
   }
 
   if low < high { ranges.push(Range { low, high }) }

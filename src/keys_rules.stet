@@ -33,6 +33,11 @@ pub proof fn everything_has_each_number(number: Int) {
 
 pub proof fn everything_has_each_path(path: Str) { claim everything().has(of_path(path)) }
 
+pub proof fn pieces_are_the_same_or_apart(a: Range, b: Range, cuts: [List<u8>], key: [u8]) {
+  require a.is_piece(cuts), b.is_piece(cuts)
+  claim if a.has(key) and b.has(key) { a == b }
+}
+
 // A lookup by name or by row can't find a neighbor.
 pub proof fn only_has_its_key(key: [u8], other: [u8]) {
   claim only(key).has(other) == (other == key)

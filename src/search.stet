@@ -1,11 +1,10 @@
 // Runs a query on a store: reads the index ranges that the widening asks for, and then fetches the
 // designs that it settled on.
-part search_rules
+part search_readings, search_rules
 
 import ./designs { Design, Field }
 import ./keys
 import ./ladders { Ladder, Rung }
-import ./readings { Reading }
 import ./store { Snapshot }
 import ./widening { Match, Penalties, Penalty, Progress, Row, Widening }
 
@@ -49,7 +48,7 @@ pub fn run(edit snapshot: Snapshot, query: Query) -> Answer {
     if succeeds and snapshot_holds(stored) {
       are_the_cheapest(matches(result.found), query, stored) and every it in result.found {
         stored.get(it.row) == it.design
-          and it.concessions == concessions_for(query.ladders, it.design)
+          and it.concessions == concessions_for(query.ladders, query.ladders, it.design)
       }
     }
   }
@@ -148,8 +147,24 @@ fn widen(edit snapshot: Snapshot, query: Query) -> (List<Match>, List<Read>) {
       }
     }
 
+    invariant by_field.size == Field.all.size and every at, reading in by_field {
+      Int(reading.field) == at
+        and are_cuts_for(reading.cuts, reading.field, query.ladders)
+        and reading.keeps_what_was_read()
+    }
+
+    invariant every stored: Stored {
+      if indexes_hold(stored) {
+        every reading in by_field { reading.holds(stored) }
+      }
+    }
+
     invariant every at, ladder in query.ladders {
-      every key: [u8] { not (unread[at].has(key) and was_read(ladder.field, key)) }
+      if by_field[Int(ladder.field)].is_shared() {
+        unread[at].ends_at(by_field[Int(ladder.field)].cuts)
+      } else {
+        every key: [u8] { not (unread[at].has(key) and was_read(ladder.field, key)) }
+      }
     }
 
     field = query.ladders[step.ladder].field
@@ -207,16 +222,24 @@ fn read_new_rows(
   range: keys.Range,
   edit unread: keys.Unread,
 ) -> List<Row> {
-  claim every Snapshot.rows_in(_, read_field, part) returned _ {
-    read_field == reading.field and every key: [u8] {
+  proved require not reading.is_shared()
+    or (range.ends_at(reading.cuts) and unread.ends_at(reading.cuts))
+  claim reading.follows(old reading)
+  claim if reading.is_shared() { unread.ends_at(reading.cuts) }
+  claim if succeeds { reading.keeps_what_was_read() }
+  claim every Snapshot.rows_in(_, field, part) returned _ {
+    field == (old reading).field and every key: [u8] {
       if part.has(key) { range.has(key) }
     }
   }
 
-  claim before Snapshot.rows_in(_, read_field, part) {
-    read_field == (old reading).field and every key: [u8] {
+  claim before Snapshot.rows_in(_, field, part) {
+    field == (old reading).field and every key: [u8] {
       if part.has(key) {
-        (old unread).has(key) and range.has(key) and not was_read(read_field, key)
+        (old unread).has(key)
+          and range.has(key)
+          and not (old reading).keeps(key)
+          and not was_read(field, key)
       }
     }
   }
@@ -226,26 +249,22 @@ fn read_new_rows(
   }
 
   claim every stored: Stored {
-    if succeeds and indexes_hold(stored) {
-      are_new_rows(result, reading.field, range, old unread, stored)
+    if succeeds and indexes_hold(stored) and (old reading).holds(stored) {
+      reading.holds(stored) and are_new_rows(result, reading.field, range, old unread, stored)
     }
   }
 
   parts = unread.take_range(range)
   var rows = List<Row>()
   for at, part in parts {
+    invariant reading.follows(old reading) and reading.keeps_what_was_read()
     invariant every key: [u8] {
       if was_read(reading.field, key) { keys.times_covered(parts[..at], key) > 0 }
     }
 
     invariant every stored: Stored {
-      if indexes_hold(stored) {
-        every row: Row {
-          rows.has(row)
-            == (stored.get(row) is some(design) and any key in design.keys(reading.field) {
-              keys.times_covered(parts[..at], key) > 0
-            })
-        }
+      if indexes_hold(stored) and (old reading).holds(stored) {
+        reading.holds(stored) and are_rows_in_any(rows, reading.field, parts[..at], stored)
       }
     }
 
@@ -261,7 +280,9 @@ fn describe(conditions: [Ladder], settled: Match, take design: Design) -> Found 
   claim is_described(result, conditions)
 
   var concessions = List<Concession>()
-  for ladder in conditions {
+  for done, ladder in conditions {
+    invariant concessions == concessions_for(conditions[..done], conditions, design)
+
     at = ladder.first_admitting(design) else panic("a settled design meets every condition")
     if at > 0 {
       from = if ladders.has_several(conditions, ladder.field) {

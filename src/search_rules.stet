@@ -16,10 +16,22 @@ spec fn designs_hold(stored: Stored) -> Bool {
 spec fn indexes_hold(stored: Stored) -> Bool {
   has_keys(stored)
     and every Snapshot.rows_in(_, field, range) returned rows {
-      every row: Row {
-        rows.has(row) == (stored.get(row) is some(design) and design.has_key_in(field, range))
-      }
+      are_rows_in(rows, field, range, stored)
     }
+}
+
+spec fn are_rows_in(rows: [Row], field: Field, range: keys.Range, stored: Stored) -> Bool {
+  every row: Row {
+    rows.has(row) == (stored.get(row) is some(design) and design.has_key_in(field, range))
+  }
+}
+
+spec fn are_rows_in_any(rows: [Row], field: Field, ranges: [keys.Range], stored: Stored) -> Bool {
+  every row: Row {
+    rows.has(row)
+      == (stored.get(row) is some(design)
+        and any key in design.keys(field) { keys.times_covered(ranges, key) > 0 })
+  }
 }
 
 // Each design's keys fit in memory, as they did when it was saved.
@@ -32,6 +44,37 @@ spec fn has_keys(stored: Stored) -> Bool {
 // Whether an earlier read of the field's index asked for the key.
 spec fn was_read(field: Field, key: [u8]) -> Bool {
   any Snapshot.rows_in(_, read_field, range) returned _ { read_field == field and range.has(key) }
+}
+
+// A field has cuts just if it has several ladders, and then each of their rungs ends at them.
+spec fn are_cuts_for(cuts: [List<u8>], field: Field, conditions: [Ladder]) -> Bool {
+  if conditions.count(ladder => ladder.field == field) <= 1 { return cuts.is_empty() }
+  keys.everything().ends_at(cuts) and every ladder in conditions {
+    every rung in ladder.rungs {
+      if ladder.field == field and rung.range() returns range { range.ends_at(cuts) }
+    }
+  }
+}
+
+spec fn Reading.keeps(self, key: [u8]) -> Bool {
+  any piece, _ in @kept { piece.has(key) }
+}
+
+spec fn Reading.keeps_what_was_read(self) -> Bool {
+  every key: [u8] {
+    if @is_shared() and was_read(@field, key) { @keeps(key) }
+  }
+}
+
+spec fn Reading.follows(self, earlier: Reading) -> Bool {
+  @field == earlier.field and @cuts == earlier.cuts and every key: [u8] {
+    if earlier.keeps(key) { @keeps(key) }
+  }
+}
+
+// Each piece that's kept has the rows that reading it again would give.
+spec fn Reading.holds(self, stored: Stored) -> Bool {
+  every piece, rows in @kept { are_rows_in(rows, @field, piece, stored) }
 }
 
 // The smallest penalty among the ladder's first `count` rungs that admit the design.
@@ -73,14 +116,24 @@ spec fn are_the_cheapest(shown: [Match], query: Query, stored: Stored) -> Bool {
     }
 }
 
+// So two queries that have the same ladders in different orders show a design at the same penalty.
+pub proof fn order_changes_no_price(query: Query, reordered: Query, design: Design) {
+  require is_permutation(query.ladders, reordered.ladders)
+  claim fits(query, design) == fits(reordered, design)
+  claim price(query, design) == price(reordered, design)
+
+  permutation_sum(query.ladders, reordered.ladders, ladder => cost(ladder, design))
+}
+
 spec fn matches(found: [Found]) -> [Match] {
   found.map(it => Match { row: it.row, penalty: it.penalty })
 }
 
-// The cheapest rung that admits the design, on each ladder whose strict rung doesn't.
-spec fn concessions_for(conditions: [Ladder], design: Design) -> [Concession] {
+// The cheapest rung that admits the design, on each ladder whose strict rung doesn't. It names
+// that strict rung unless the ladder is the only one on its field among `all`.
+spec fn concessions_for(conditions: [Ladder], all: [Ladder], design: Design) -> [Concession] {
   conditions.filter(ladder => not ladder.rungs[0].admits(ladder.field, design)).map(ladder => {
-    is_alone = conditions.count(other => other.field == ladder.field) <= 1
+    is_alone = all.count(other => other.field == ladder.field) <= 1
     Concession {
       field: ladder.field,
       from: if is_alone { none } else { ladder.rungs[0].label },
@@ -90,7 +143,7 @@ spec fn concessions_for(conditions: [Ladder], design: Design) -> [Concession] {
 }
 
 spec fn is_described(found: Found, conditions: [Ladder]) -> Bool {
-  found.concessions == concessions_for(conditions, found.design)
+  found.concessions == concessions_for(conditions, conditions, found.design)
     and every ladder in conditions { ladder.first_admitting(found.design) is not none }
 }
 

@@ -70,7 +70,27 @@ flash: the style "traditional" could be any of these:
   /traditional
 ```
 
+**To ask for two subjects in one design,** give `--subject` once for each. `--style` can be repeated
+too, but `--size` and `--minutes` can't. Each is a ladder of its own, and a design has to meet them
+all. So `--subject dagger --subject rose` means both, where `--subject dagger,rose@0` means either.
+
+    ./flash book add "Thorn blade" --size 12 --style blackwork \
+        --subject object/dagger,plant/flower/rose --minutes 90
+    ./flash book add "Peony blade" --size 16 --style blackwork \
+        --subject object/dagger,plant/flower/peony --minutes 200
+    ./flash book search -n 2 --subject dagger --subject rose,parent@2
+
+```text
+penalty  name         size  style      subject                           minutes  conceded
+      0  Thorn blade    12  blackwork  object/dagger,plant/flower/rose        90  nothing
+      2  Peony blade    16  blackwork  object/dagger,plant/flower/peony      200  subject plant/flower/rose to plant/flower (+2)
+```
+
+Where a field has several ladders, a concession names the one that gave way by its first rung.
+They're listed by field, and then in the order that you typed.
+
 `--explain` counts an entry for each style or subject that's read, and leaves out looking up words.
+What one ladder has read isn't new to another, so a rung can admit designs with no new entries.
 
 ## Backing up and restoring
 
@@ -129,6 +149,7 @@ a reader sees the store as it was when it began.
 rung, less the ranges that it has read already. Once every ladder has admitted a design, it joins a
 queue at the total of its cheapest combination, and it's settled when no unread rung costs less.
 So combinations are visited by total penalty, and the empty ones take no work (src/widening.stet).
+Ladders on the same field share what they read (src/search_readings.stet).
 
 **Words.** A search with words first scans their field's index once, and takes each category's
 spelling from a design that has it. `subjects` and `styles` do the same (src/categories.stet).
@@ -137,18 +158,19 @@ With a million designs, a search like the one above takes about 20 ms, and one t
 them on every field about 1 s. Looking up words adds about 10 ms, or 50 ms if every design has a
 subject of its own. `subjects` takes 40 ms for 2,000 categories, and 3 s for a million. Importing
 a million designs takes 1.3 s and 700 MB, since an import or a merge builds its segment in memory.
+Two subjects that each admit all of a million designs take 0.3 s, and twenty take 11 s and 700 MB.
 
 ## What's proved, and what's tested
 
 **Proved of a search** (`search.run`), from its ladders of whole paths to the designs that it returns:
 - Each design that's shown is in the store, and every ladder admits it, so a fixed condition is
-  never loosened.
+  never loosened. If two subjects are fixed, it has both.
 - It's shown once, however many styles or subjects it has, with its smallest penalty and the rungs
-  that it concedes, cheapest first.
+  that it concedes, cheapest first. The order of the ladders doesn't change that penalty.
 - No design that's left out is cheaper than one that's shown. The answer is only short if nothing
   else fits, and is never longer than was asked for.
 - A rung's range of keys has just the sizes, times or categories that the rung names.
-- No key of an index is asked for twice, by one rung or by two.
+- No key of an index is asked for twice, by one rung or by two, even of different ladders.
 - Rungs are read cheapest first, and only while too few designs are known that cost no more.
 - It only returns an error if a read of the store does.
 
@@ -201,12 +223,14 @@ as it's read.
 
 **Only tested:**
 - That the command line, a ladder's text and CSV are read as they're meant, and the printed table.
+  That includes each repeated option becoming a ladder, and the counts that `--explain` shows.
 - That styles and subjects match in any case, and keep their spelling.
 - The categories in use, their counts and what a word could mean, against a plain list of designs
   with replaced and removed ones. Also on a million designs, and on a store from before words.
 - The B-trees and segments, which are compared with plain lists.
 - Whole searches, against trying every combination on generated stores of up to hundreds of designs,
-  with replaced and removed ones and every kind of rung, and against a scan of a million designs.
+  with replaced and removed ones, every kind of rung and several ladders on a field, and against a
+  scan of a million designs.
 - Crash safety, with a kill, a power cut or a disk error at each file operation of an `init` or a
   change, including merges that leave an older segment alone. The next change clears up any files
   that are left over. Also pairs of commands that run at the same time.

@@ -143,6 +143,22 @@ test "the README's example" with scenarios {
   })
 }
 
+test "the README's search for two subjects" with scenarios {
+  blade = "--style blackwork --subject object/dagger,plant/flower"
+  with_store([], () => {
+    expect run_command("book import -", input: sample).exit_code == 0
+    expect run_command("book add 'Thorn blade' --size 12 {blade}/rose --minutes 90").exit_code == 0
+    expect run_command("book add 'Peony blade' --size 16 {blade}/peony --minutes 200").exit_code
+      == 0
+    expect run_command("book search -n 2 --subject dagger --subject rose,parent@2").stdout == """
+      penalty  name         size  style      subject                           minutes  conceded
+            0  Thorn blade    12  blackwork  object/dagger,plant/flower/rose        90  nothing
+            2  Peony blade    16  blackwork  object/dagger,plant/flower/peony      200  subject plant/flower/rose to plant/flower (+2)
+
+      """
+  })
+}
+
 const client_sheet = """
   name,size,style,subject,minutes
   Brush koi,10,japanese/sumi-e,animal/fish/koi,90

@@ -158,7 +158,7 @@ With a million designs, a search like the one above takes about 20 ms, and one t
 them on every field about 1 s. Looking up words adds about 10 ms, or 50 ms if every design has a
 subject of its own. `subjects` takes 40 ms for 2,000 categories, and 3 s for a million. Importing
 a million designs takes 1.3 s and 700 MB, since an import or a merge builds its segment in memory.
-Two subjects that each admit all of a million designs take 0.3 s, and twenty take 11 s and 700 MB.
+Two subjects that each admit all of a million designs take 0.3 s, and twenty 12 s and 700 MB.
 
 ## What's proved, and what's tested
 

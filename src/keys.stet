@@ -16,11 +16,6 @@ pub fn Range.pieces(self, cuts: [List<u8>]) -> List<Range> {
 
   var pieces = List<Range>(), low = @low[..]
   for at, cut in cuts {
-    invariant low == @low[..] or (@low[..] < low and low < @high[..])
-    invariant every key: [u8] {
-      times_covered(pieces, key) == Int(@low[..] <= key and key < low)
-    }
-
     invariant if cuts.is_sorted() and @ends_at(cuts) {
       cuts.has(low)
         and (every passed in cuts[..at] { passed[..] <= low or @high <= passed })
@@ -41,9 +36,7 @@ pub fn sorted_ends(ranges: [Range]) -> List<List<u8>> {
   claim result.is_sorted() and all_end_at(ranges, result)
 
   var ends = List<List<u8>>()
-  for at, range in ranges {
-    invariant all_end_at(ranges[..at], ends)
-
+  for range in ranges {
     ends.push(range.low)
     ends.push(range.high)
   }

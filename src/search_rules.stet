@@ -122,6 +122,7 @@ pub proof fn order_changes_no_price(query: Query, reordered: Query, design: Desi
   claim fits(query, design) == fits(reordered, design)
   claim price(query, design) == price(reordered, design)
 
+  // A price is a sum, and no term of it depends on another ladder.
   permutation_sum(query.ladders, reordered.ladders, ladder => cost(ladder, design))
 }
 
@@ -282,7 +283,6 @@ proof fn strict_match_comes_first(shown: [Match], query: Query, stored: Stored) 
       shown.first()?.penalty == 0
     }
   } by {
-    prove every ladder in query.ladders { ladder.first_admitting(design) returns _ }
     prove every ladder in query.ladders { ladder.rungs[0].admits(ladder.field, design) returns _ }
     prove price(query, design) == 0
   }

@@ -209,6 +209,10 @@ fn widen(edit snapshot: Snapshot, query: Query) -> (List<Match>, List<Read>) {
   prove every stored: Stored {
     if indexes_hold(stored) { are_the_cheapest(widening.settled, query, stored) }
   } by {
+    // These are what the lemma requires, which is slow to find by search.
+    prove widening.is_finished()
+    prove every at, ladder in query.ladders { widening.ladders[at].penalties == ladder.penalties() }
+    prove every at, ladder in query.ladders { has_admitted(ladder, widening.ladders[at], stored) }
     settled_are_the_cheapest(widening, query, stored)
   }
 

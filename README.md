@@ -162,60 +162,69 @@ Two subjects that each admit all of a million designs take 0.3 s, and twenty 12 
 
 ## What's proved, and what's tested
 
-**Proved of a search** (`search.run`), from its ladders of whole paths to the designs that it returns:
+The proofs don't say that a command comes to an end, or that it never panics. That's only tested.
+
+**Proved of a search** (`search.run`), once its words have been turned into paths:
 - Each design that's shown is in the store, and every ladder admits it, so a fixed condition is
   never loosened. If two subjects are fixed, it has both.
-- It's shown once, however many styles or subjects it has, with its smallest penalty and the rungs
-  that it concedes, cheapest first. The order of the ladders doesn't change that penalty.
-- No design that's left out is cheaper than one that's shown. The answer is only short if nothing
-  else fits, and is never longer than was asked for.
-- A rung's range of keys has just the sizes, times or categories that the rung names.
-- No key of an index is asked for twice, by one rung or by two, even of different ladders.
-- Rungs are read cheapest first, and only while too few designs are known that cost no more.
-- It only returns an error if a read of the store does.
+- Each is shown once, however many styles or subjects it has, with its smallest penalty and what it
+  concedes. The order of the ladders doesn't change that penalty.
+- The cheapest designs come first, and none that's left out is cheaper than one that's shown. You get
+  as many as you asked for, or fewer only if nothing else fits.
+- A rung reads just the part of an index that has the sizes, times or categories that it names.
+- No part of an index is asked for twice, even by different ladders. Looking up words comes before
+  this, and doesn't count.
+- Rungs are read cheapest first. One is only read if too few designs have been found at its penalty
+  or less.
+- A search only returns an error if a read of the store does.
 
-The first three assume that an index returns the rows of just the designs that have a key in the
-range that it's asked for, and that a row leads to its design (`snapshot_holds` in
-src/search_rules.stet). That's only tested. So is splitting a design's list at its commas, and that
-a search comes to an end, and doesn't panic.
+The first three assume that the store answers correctly: an index lists just the designs that belong
+in the part that's read, with no removed or replaced ones, and each entry leads to the right design
+(`snapshot_holds` in src/search_rules.stet). That's only tested, and so is splitting a design's
+styles or subjects at their commas.
 
-**Proved of words** (`ladders.resolve` and `commands.find`), given the categories that were found:
-- If several were found for a word, on any rung, no search is run. Only then is it called ambiguous.
-- If one was, the search gets that path's rung in the word's place, at the same penalty, and each
-  `parent` after it gets the rung above. If none was, the word is a top category. Other rungs stay.
+**Proved of words** (`ladders.resolve` and `commands.find`), once they've been looked up:
+- If several categories were found for a word, the search is refused as ambiguous, and isn't run.
+  No other search is refused as ambiguous.
+- If one was found, its path takes the word's place, at the same penalty, and `parent` climbs from
+  there. If none was, the word is taken for a top category. No other rung changes.
 
-Finding the categories is only tested, and so are telling a word from a path and working out a
-path's parent. Tests also compare the whole output for words with that for their paths.
+The lookup itself is only tested: telling a word from a path, that the word of every rung is looked
+up, and which categories it finds. So is working out a path's parent. Tests also compare the whole
+output for words with that for their paths.
 
 **Proved of `subjects` and `styles`:** they alter no file. Their rows and counts are only tested.
 
-**Proved of a change** (`store.change`):
+**Proved of a change** (`store.change`, which `add`, `import` and `remove` use):
 - It saves its new segment before the manifest that lists it, asks for both to be synced, and only
   succeeds once the manifest is saved.
-- It removes no file before then, and only segment files that the new manifest doesn't list. It then
-  has the standard library clear up what unfinished saves left behind.
-- It removes no segment that's numbered above the next number of the manifest that it read, and the
-  only segment that it saves has that number.
-- Each segment that a merge leaves alone has more designs than all the later ones, and isn't mostly
-  removed. The oldest one that it rewrites breaks one of those rules.
+- It removes no file before then. After that, it can only remove segments that the new manifest
+  doesn't list, and what unfinished saves left behind.
+- It neither removes nor overwrites a segment that's too new for the manifest that it read. The only
+  segment that it saves has that manifest's next number.
 
-These are about the order of its calls and the choice of a merge. What the files hold, and what a
-crash leaves of them, is only tested. So is that writers take turns, and that a new segment never
-takes the name of one that's in use.
+That's only which files it touches, and in what order. It's only tested that the files then hold your
+change and all your other designs, even after a crash, and that leftovers do get cleared up. So is
+that writers take turns, and that a new segment never takes the name of one that's in use.
+
+**Proved of choosing what to merge** (`merging.segments_to_keep`): each segment that's left alone has
+more designs than all the later ones together, and isn't mostly removed designs. The oldest one that's
+chosen breaks one of those rules. Counting the designs, and carrying out the merge, are only tested.
 
 **Proved of reading the manifest** (`store.read_manifest`): it fails if the folder lists a segment
 that's too new. That every command then stops, names the files and alters nothing is only tested. So
 is that what a crash leaves isn't refused.
 
 **Proved of a rescue** (`store.rescue`):
-- The designs that it returns and those that it counts as lost add up to the number that the
-  manifest has in the book, without removed or replaced ones.
-- Of the rows that were read from a segment, it keeps none that the manifest lists as removed.
+- The designs that it returns and those that it counts as lost add up to the number of designs in
+  the book, as the manifest has it.
+- The step that picks a segment's designs (`Summary.survivors`) keeps none that the manifest lists as
+  removed or replaced.
 - Once it has read the manifest, no damage or disk error makes it fail. It alters no file.
 
-That each design is read from the right row and is as it was saved, that none is given up while its
-checksums hold, and what's printed are only tested. The tests damage generated stores, and compare
-the rescue with looking up each design by itself.
+It's only tested that it prints just the designs that were picked, each once and as it was saved, and
+that it gives up on none whose checksums hold. The tests damage generated stores, and compare the
+rescue with looking up each design by itself.
 
 **Checked as it runs:** each design that's shown is tested against the ladders again, without its
 keys, and its concessions have to add up to its penalty. Every page is checked against its checksum
